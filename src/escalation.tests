@@ -1,0 +1,64 @@
+fn at(seconds: u32) -> Moment { Moment.from_seconds(seconds) }
+
+fn report(sequence: Sequence, due_in_seconds: Seconds? = 60) -> Event {
+  :checkpoint(Checkpoint { sequence, due_in_seconds })
+}
+
+// Reports once at time 0, with the sequence number 5, and then misses a deadline each minute.
+fn after_misses(misses: u8) -> Task {
+  var task = step(Task {}, report(5), at(0)).task
+  for minute in 1..=misses {
+    task = step(task, :deadline_check, at(u32(minute) * 60)).task
+  }
+
+  task
+}
+
+test "a silent task goes through each stage in turn, and stays halted" {
+  expect [0, 1, 2, 3, 4, 5].map(misses => after_misses(u8(misses)).stage)
+    == [:healthy, :warn, :restart, :isolate, :halt, :halt]
+  expect after_misses(4).deadline is none
+}
+
+test "a deadline is missed at its very moment, and not before" {
+  task = after_misses(0)
+  expect step(task, :deadline_check, at(60) - 1us) == Outcome { task }
+  expect step(task, :deadline_check, at(60)).change == Change {
+    from_stage: :healthy,
+    to_stage: :warn,
+    cause: :missed_deadline,
+    at: at(60),
+    missed_deadline: at(60),
+  }
+}
+
+test "a check that comes years late moves one stage, and gives that stage its full time" {
+  late = step(after_misses(0), :deadline_check, at(100_000_000)).task
+  expect late.stage == :warn and late.deadline == at(100_000_060)
+}
+
+test "only a newer checkpoint brings a task back, from any stage" {
+  task = after_misses(each(1, 2, 3, 4))
+  expect step(task, report(each(0, 4, 5)), at(250)) == Outcome { task }
+  back = step(task, report(6, 10), at(250))
+  expect back.task == Task { sequence: 6, interval_seconds: 10, deadline: at(260) }
+  expect back.change?.cause == :checkpoint and back.change?.sequence == 6
+}
+
+test "a clear starts a new deadline, and doesn't let an old checkpoint back in" {
+  cleared = step(after_misses(each(1, 2, 3, 4)), :clear("ann"), at(250))
+  expect cleared.task == Task { sequence: 5, interval_seconds: 60, deadline: at(310) }
+  expect cleared.change?.cause == :clear and cleared.change?.operator_id == "ann"
+}
+
+test "clearing a healthy task doesn't put off its deadline" {
+  task = after_misses(0)
+  expect step(task, :clear("ann"), at(59)) == Outcome { task }
+}
+
+test "a task that has finished is left alone until it reports again" {
+  finished = step(after_misses(each(0, 2)), report(6, none), at(130)).task
+  expect finished.stage == :healthy and finished.deadline is none
+  expect step(finished, :deadline_check, at(100_000_000)) == Outcome { task: finished }
+  expect step(finished, report(7), at(200)).task.deadline == at(260)
+}
