@@ -76,6 +76,62 @@ pub fn Task.is_valid(self) -> Bool {
 
 // Returns the task as it is after the event, and the entry for its history if its stage changed.
 pub fn step(task: Task, event: Event, now: Moment) -> Outcome {
+  spec after = result.task
+  spec is_missed = event is :deadline_check and task.deadline is some(due) and due <= now
+
+  // A missed deadline moves a task exactly one stage forward, and nothing else moves it forward.
+  claim if is_missed and task.stage != :halt { rank(after.stage) == rank(task.stage) + 1 }
+  claim if rank(after.stage) > rank(task.stage) { is_missed }
+
+  // A check leaves a task alone if it's on time, has finished or has been halted.
+  claim if event is :deadline_check and (not is_missed or task.stage == :halt) { after == task }
+
+  // Each stage lasts as long as the last checkpoint allowed.
+  claim if event is not :checkpoint(_) { after.interval_seconds == task.interval_seconds }
+  claim if event is not :checkpoint(_) and after != task and after.stage != :halt {
+    after.deadline == now + Duration.from_seconds(task.interval_seconds)
+  }
+
+  // A new checkpoint or a clear returns a task to healthy, and nothing else moves it back.
+  claim if event is :checkpoint(checkpoint) and is_newer(checkpoint, task) {
+    after.stage == :healthy
+      and after.sequence == checkpoint.sequence
+      and if checkpoint.due_in_seconds is some(seconds) {
+        after.deadline == now + Duration.from_seconds(seconds) and after.interval_seconds == seconds
+      } else {
+        after.deadline is none
+      }
+  }
+
+  claim if event is :clear(_) { after.stage == :healthy }
+  claim if rank(after.stage) < rank(task.stage) { event is not :deadline_check }
+
+  // Any other checkpoint changes nothing, and no other event forgets the last sequence number.
+  claim if event is :checkpoint(checkpoint) and not is_newer(checkpoint, task) { after == task }
+  claim if event is not :checkpoint(_) { after.sequence == task.sequence }
+
+  // The history gets an entry just when the stage changes, and it tells the truth.
+  claim (result.change is none) == (after.stage == task.stage)
+  claim if result.change is some(change) {
+    change.from_stage == task.stage
+      and change.to_stage == after.stage
+      and change.at == now
+      and match event {
+        :deadline_check =>
+          change.cause == :missed_deadline and change.missed_deadline == task.deadline
+        :checkpoint(checkpoint) =>
+          change.cause == :checkpoint and change.sequence == checkpoint.sequence
+        :clear(operator_id) => change.cause == :clear and change.operator_id == operator_id
+      }
+  }
+
+  // A task never drops out of sight, unless it's halted or says that it has finished.
+  claim if task.deadline is not none and after.deadline is none {
+    after.stage == :halt or (event is :checkpoint(checkpoint) and checkpoint.due_in_seconds is none)
+  }
+
+  claim if task.is_valid() { after.is_valid() }
+
   match event {
     :deadline_check => check_deadline(task, now)
     :checkpoint(checkpoint) => take_checkpoint(task, checkpoint, now)
@@ -142,4 +198,51 @@ fn clear(task: Task, operator_id: Str, now: Moment) -> Outcome {
       operator_id,
     },
   }
+}
+
+// ## What the claims mean
+// These are written from the spec, and share nothing with the code above.
+
+pub spec fn rank(stage: Stage) -> Int {
+  match stage {
+    :healthy => 0
+    :warn => 1
+    :restart => 2
+    :isolate => 3
+    :halt => 4
+  }
+}
+
+spec fn is_newer(checkpoint: Checkpoint, task: Task) -> Bool {
+  not (task.sequence is some(last) and checkpoint.sequence <= last)
+}
+
+// Returns the rank of the stage that a history leads to, going only by its causes.
+pub spec fn replay(history: [Change]) -> Int {
+  last = history.last() else return 0
+  if last.cause == :missed_deadline { replay(history[..history.size - 1]) + 1 } else { 0 }
+}
+
+// Replaying a task's history gives its stage: at the start, and after any event.
+pub proof fn history_replays(task: Task, history: [Change], event: Event, now: Moment) {
+  require replay(history) == rank(task.stage)
+
+  claim replay([]) == rank(Task {}.stage)
+
+  spec outcome = step(task, event, now)
+  claim if outcome.change is some(change) {
+    replay(history + [change]) == rank(outcome.task.stage)
+  } else {
+    replay(history) == rank(outcome.task.stage)
+  }
+}
+
+// However late a check comes, and however many copies of the server make it, a task has at least a
+// second to recover before its next escalation.
+pub proof fn never_rushed(task: Task, now: Moment, again: Moment) {
+  require now <= again and again - now < 1s
+  require now < Moment.from_seconds(253_402_300_800)  // the year 10000
+
+  spec first = step(task, :deadline_check, now)
+  claim first.change is none or step(first.task, :deadline_check, again).change is none
 }
