@@ -12,10 +12,12 @@ import server/members_sql
 import server/session
 import server/session_sql
 import ./database
+import ./hosts
 import ./operators
 
 fn add_routes(edit router: http.Router<Text>) {
   operators.add_routes(edit router)
+  hosts.add_routes(edit router)
   router.health("/healthz", () => true)
 }
 
