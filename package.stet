@@ -5,4 +5,7 @@ limits src/main.stet
   may listen on ($HOST or 127.0.0.1):($PORT or 8080)
   may connect to $DATABASE_URL
 
-  nobody may use db.unchecked
+
+  // A table can only be reached through the module that declares it.
+  only src/hosts, src/ledger may use server/tables
+  only src/ledger may use db.unchecked, server/db_group

@@ -1,6 +1,7 @@
 // The tables.
 import server/api_keys_sql
 import server/db
+import server/db_group
 import server/idempotency_sql
 import server/members
 import server/members_sql
@@ -25,6 +26,24 @@ pub Migrations is db.Schema {
     db.step(
       "create_host",
       "create table host (name text primary key, created_at timestamptz not null default now())",
+    ),
+    db_group.create_table,
+    db.step(
+      "create_task",
+      """
+        create table task (
+          id bigserial primary key,
+          host text not null references host,
+          name text not null,
+          stage text not null default 'healthy'
+            check (stage in ('healthy', 'warn', 'restart', 'isolate', 'halt')),
+          sequence bigint check (sequence >= 0),
+          interval_seconds bigint not null default 1 check (interval_seconds between 1 and 31622400),
+          deadline timestamptz,
+          unique (host, name),
+          constraint deadline_fits_stage check (stage = 'healthy' or (stage = 'halt') = (deadline is null)));
+        create index task_by_stage on task (stage, id)
+        """,
     ),
   ]
 }

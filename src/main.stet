@@ -4,6 +4,8 @@ import cores
 import settings
 import system
 import server/account
+import server/api_keys_sql
+import server/auth
 import server/config
 import server/db { Db }
 import server/http
@@ -14,11 +16,22 @@ import server/session_sql
 import ./database
 import ./hosts
 import ./operators
+import ./oversight
+import ./reports
 
 fn add_routes(edit router: http.Router<Text>) {
   operators.add_routes(edit router)
   hosts.add_routes(edit router)
+  reports.add_routes(edit router)
+  oversight.add_routes(edit router)
   router.health("/healthz", () => true)
+}
+
+// An operator sends a session's token, and a host sends its key.
+fn sign_in(request: http.SignInRequest) -> auth.SignIn<Text> {
+  operator = members_sql.identify_caller(request, database.accounts)
+  if operator is not :unknown { return operator }
+  api_keys_sql.by_api_key(request.bearer(), members_sql.account_of)
 }
 
 // HOSTS lists the names that the server answers to, and DATABASE_URL names the database.
@@ -33,7 +46,9 @@ fn main() {
   // Check the settings first, since a migration can't be undone.
   http_config.validate(host)
 
-  var opened = db.open_from_settings(db.all_serializable())
+  // Each change to a task first locks its row (ledger.stet). At serializable, checkpoints for
+  // different tasks would conflict with each other.
+  var opened = db.open_from_settings(db.all_read_committed())
   opened.migrate<database.Migrations>()
   with Db = opened {
     members.add_admin_from_env(
@@ -46,14 +61,7 @@ fn main() {
 
   cores.each(config.core_count(port), _ => {
     with Db = opened, session.Sessions = session_sql.in_db() {
-      http.serve(
-        host,
-        port,
-        http_config,
-        request => members_sql.identify_caller(request, database.accounts),
-        http.json_errors,
-        add_routes,
-      )
+      http.serve(host, port, http_config, sign_in, http.json_errors, add_routes)
     }
   })
 }

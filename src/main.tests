@@ -1,7 +1,9 @@
 // These tests run the real server beside an empty database, on a simulated network and clock.
 import json
 import server/db { Schema }
-import server/scenarios { Reply, TestClient, anonymous, as_user, count_writes_containing }
+import server/scenarios {
+  Reply, TestClient, anonymous, as_user, checkpoint, count_writes_containing,
+}
 import server/test_db
 
 with scenarios
@@ -65,5 +67,88 @@ test "a key takes the operator's password, is shown once, and is never stored" {
     expect root.delete("/hosts/db/keys/{id}").status() == 404
     expect root.delete("/hosts/web/keys/{id}").status() == 204
     expect root.get("/hosts/web/keys").int_at("items.size") == 0
+  })
+}
+
+// ## Checkpoints
+
+fn with_key(host: Str, added: Reply) -> TestClient {
+  as_user(host).with_header("authorization", "Bearer {added.text_at("key")}")
+}
+
+fn new_host(root: TestClient, name: Str) -> TestClient {
+  _ = add_host(root, name)
+  with_key(name, add_key(root, name))
+}
+
+fn report(host: TestClient, task: Str, sequence: Int, due_in_seconds: Int = 10) -> Reply {
+  body = json.object().put("task", task).put("sequence", sequence)
+  host.post("/checkpoints", body.put("due_in_seconds", due_in_seconds).finish())
+}
+
+fn is_accepted(reply: Reply) -> Bool { reply.json_at("accepted") == "true" }
+
+fn time_at(reply: Reply, path: Str) -> Moment { json.decode<Moment>(reply.json_at(path)) }
+
+test "a checkpoint names the next deadline, and an older or repeated one is ignored" {
+  with_server(() => {
+    root = log_in("root")
+    web = new_host(root, "web")
+    sent_at = Moment.from_ms(checkpoint().at)
+    first = report(web, "backup", 5, 60)
+    expect is_accepted(first) and first.text_at("stage") == "healthy"
+    expect 60s <= time_at(first, "deadline") - sent_at < 61s
+
+    for sequence in [4, 5] {
+      ignored = report(web, "backup", sequence, 600)
+      expect not is_accepted(ignored) and ignored.int_at("sequence") == 5
+    }
+
+    shown = root.get("/tasks/{first.int_at("task_id")}")
+    expect shown.text_at("host") == "web" and shown.text_at("name") == "backup"
+    expect shown.json_at("deadline") == first.json_at("deadline")
+    expect is_accepted(report(web, "backup", Int.max_value(), 31_622_400))
+    expect root.get("/tasks/99").status() == 404
+  })
+}
+
+test "a checkpoint that makes no sense is refused, and adds no task" {
+  with_server(() => {
+    root = log_in("root")
+    web = new_host(root, "web")
+    for name in ["", "a\nb", "a\u{0}", "a".repeat(201)] {
+      expect report(web, name, 1).status() == 400
+    }
+
+    for seconds in [-1, 0, 31_622_401] { expect report(web, "a", 1, seconds).status() == 400 }
+    expect report(web, "a", -1).status() == 400
+    expect web.post("/checkpoints", `{"task":"a","sequence":1}`).status() == 400
+    both = `{"task":"a","sequence":1,"due_in_seconds":5,"finished":true}`
+    expect web.post("/checkpoints", both).status() == 400
+    expect root.get("/tasks").int_at("items.size") == 0
+  })
+}
+
+test "two hosts' tasks of the same name are two tasks" {
+  with_server(() => {
+    root = log_in("root")
+    (web, mail) = (new_host(root, "web"), new_host(root, "mail"))
+    expect is_accepted(report(web, "backup", 9)) and is_accepted(report(mail, "backup", 1))
+    expect root.get("/tasks").int_at("items.size") == 2
+    listed = root.get("/tasks?host=web&stage=healthy")
+    expect listed.int_at("items.size") == 1 and listed.int_at("items.0.sequence") == 9
+    expect root.get("/tasks?stage=warn").int_at("items.size") == 0
+  })
+}
+
+test "a revoked key stops working, and the host's other key goes on with its tasks" {
+  with_server(() => {
+    root = log_in("root")
+    _ = add_host(root, "web")
+    (first, second) = (add_key(root, "web"), add_key(root, "web"))
+    id = report(with_key("web", first), "backup", 1).int_at("task_id")
+    expect root.delete("/hosts/web/keys/{first.text_at("id")}").status() == 204
+    expect report(with_key("web", first), "backup", 2).status() == 401
+    expect report(with_key("web", second), "backup", 2).int_at("task_id") == id
   })
 }

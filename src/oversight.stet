@@ -1,0 +1,43 @@
+// The routes by which operators look after tasks.
+import error
+import json { Json }
+import sql { Row }
+import server/db { Page }
+import server/http { SignedIn }
+import server/owned
+import server/row_ids { Id }
+import server/verbs { Verbs }
+import ./escalation { Stage }
+import ./hosts { HostName }
+import ./ledger { Tasks }
+
+pub fn add_routes(edit router: http.Router<Text>) {
+  router.read("GET /tasks", list_tasks)
+  router.read("GET /tasks/:id", show_task)
+}
+
+type Paging = owned.Wanted<100>
+
+data TaskView is Row {
+  id: Id<Tasks>,
+  host: Text,
+  name: Text,
+  stage: Stage,
+  sequence: Int?,
+  deadline: Moment?,
+}
+
+TaskView is Json { writes_null = true }
+
+data Filter is http.Query { host: HostName? = none, stage: Stage? = none }
+
+fn list_tasks(_: SignedIn<Text>, filter: Filter, paging: Paging) -> Page<TaskView> {
+  var rows = ledger.tasks()
+  if filter.host is some(host) { rows = rows.where("host = {host}") }
+  if filter.stage is some(stage) { rows = rows.where("stage = {stage}") }
+  db.page<TaskView>(rows, "id", paging.page())
+}
+
+fn show_task(_: SignedIn<Text>, id: Int) -> TaskView {
+  error.found(db.find<TaskView>(ledger.tasks(), id))
+}

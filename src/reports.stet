@@ -1,0 +1,51 @@
+// The routes that a host calls with its key.
+import error
+import json { Json }
+import server/api_keys_sql
+import server/db { Tx }
+import server/http { SignedIn }
+import server/verbs { Verbs }
+import ./escalation { Checkpoint, Seconds, Sequence, Stage }
+import ./ledger
+
+pub fn add_routes(edit router: http.Router<Text>) {
+  // These take only a host's key, and no other route takes one.
+  router.with(http.Options { caller_kinds: ["device"] }, group => {
+    // The sequence number already makes a retry harmless.
+    group.change("POST /checkpoints", report, key: :ignored)
+  })
+}
+
+type TaskName = Text
+  where 1 <= it.char_count() <= 200 and not it.chars.any(c => c.is_unsafe_to_print()),
+    "must be 1 to 200 printable characters"
+
+data Report is Json {
+  task: TaskName,
+  sequence: Sequence,
+  due_in_seconds: Seconds? = none,
+  finished: Bool = false,
+}
+
+// The task as it now is, so that a host whose checkpoint was ignored can see what number to beat.
+data Receipt { accepted: Bool, task_id: Int, stage: Stage, sequence: Sequence?, deadline: Moment? }
+Receipt is Json { writes_null = true }
+
+fn report(caller: SignedIn<Text>, edit tx: Tx, sent: Report) -> Receipt {
+  host = api_keys_sql.lock_device(edit tx, caller)
+
+  // A deadline that's left out by mistake mustn't turn the watchdog off.
+  if sent.finished == (sent.due_in_seconds is not none) {
+    fail error.bad_request("Send either due_in_seconds or \"finished\": true.")
+  }
+
+  checkpoint = Checkpoint { sequence: sent.sequence, due_in_seconds: sent.due_in_seconds }
+  ledger.Reported { id, is_accepted, task } = ledger.report(edit tx, host, sent.task, checkpoint)
+  Receipt {
+    accepted: is_accepted,
+    task_id: id,
+    stage: task.stage,
+    sequence: task.sequence,
+    deadline: task.deadline,
+  }
+}
