@@ -3,6 +3,7 @@ import server/api_keys_sql
 import server/db
 import server/db_group
 import server/idempotency_sql
+import server/jobs_sql
 import server/members
 import server/members_sql
 import server/session_sql
@@ -43,6 +44,25 @@ pub Migrations is db.Schema {
           unique (host, name),
           constraint deadline_fits_stage check (stage = 'healthy' or (stage = 'halt') = (deadline is null)));
         create index task_by_stage on task (stage, id)
+        """,
+    ),
+    jobs_sql.create_calls_table,
+    db.step(
+      "create_stage_change",
+      """
+        alter table task add column change_count bigint not null default 0 check (change_count >= 0);
+        create index task_by_deadline on task (deadline, id) where deadline is not null;
+        create table stage_change (
+          task_id bigint not null references task,
+          number bigint not null check (number >= 1),
+          from_stage text not null,
+          to_stage text not null,
+          cause text not null check (cause in ('missed_deadline', 'checkpoint', 'clear')),
+          at timestamptz not null,
+          missed_deadline timestamptz check ((missed_deadline is not null) = (cause = 'missed_deadline')),
+          sequence bigint check ((sequence is not null) = (cause = 'checkpoint')),
+          operator_id text references st_member check ((operator_id is not null) = (cause = 'clear')),
+          primary key (task_id, number))
         """,
     ),
   ]

@@ -15,6 +15,7 @@ import server/session
 import server/session_sql
 import ./database
 import ./hosts
+import ./ledger
 import ./operators
 import ./oversight
 import ./reports
@@ -24,6 +25,7 @@ fn add_routes(edit router: http.Router<Text>) {
   hosts.add_routes(edit router)
   reports.add_routes(edit router)
   oversight.add_routes(edit router)
+  router.background(ledger.watch_deadlines)
   router.health("/healthz", () => true)
 }
 

@@ -2,7 +2,8 @@
 import json
 import server/db { Schema }
 import server/scenarios {
-  Reply, TestClient, anonymous, as_user, checkpoint, count_writes_containing,
+  Reply, TestClient, anonymous, as_user, becomes_true, checkpoint, count_writes_containing, kill,
+  move_clock, start, wait,
 }
 import server/test_db
 
@@ -150,5 +151,108 @@ test "a revoked key stops working, and the host's other key goes on with its tas
     expect root.delete("/hosts/web/keys/{first.text_at("id")}").status() == 204
     expect report(with_key("web", first), "backup", 2).status() == 401
     expect report(with_key("web", second), "backup", 2).int_at("task_id") == id
+  })
+}
+
+// ## Escalation
+
+fn stage_of(operator: TestClient, id: Int) -> Text { operator.get("/tasks/{id}").text_at("stage") }
+
+// Returns each entry as its cause and the stage that it led to.
+fn history_of(operator: TestClient, id: Int) -> List<Text> {
+  page = operator.get("/tasks/{id}/history")
+  List.filled_by(page.int_at("items.size"), i => {
+    "{page.text_at("items.{i}.cause")} {page.text_at("items.{i}.to_stage")}"
+  })
+}
+
+const every_miss: List<Text> = [
+  "missed_deadline warn",
+  "missed_deadline restart",
+  "missed_deadline isolate",
+  "missed_deadline halt",
+]
+
+test "a silent task moves one stage at each deadline, and stays halted" {
+  with_server(() => {
+    root = log_in("root")
+    first = report(new_host(root, "web"), "backup", 1)
+    id = first.int_at("task_id")
+    for (stage, next) in [
+      ("healthy", "warn"),
+      ("warn", "restart"),
+      ("restart", "isolate"),
+      ("isolate", "halt"),
+    ] {
+      wait(9s)
+      expect stage_of(root, id) == stage
+      expect becomes_true(2s, () => stage_of(root, id) == next)
+    }
+
+    wait(1m)
+    expect history_of(root, id) == every_miss
+    expect root.get("/tasks/{id}").json_at("deadline") == "null"
+    oldest = root.get("/tasks/{id}/history?limit=3")
+    expect oldest.json_at("items.0.missed_deadline") == first.json_at("deadline")
+    expect root.get("/tasks/{id}/history?after={oldest.text_at("next")}").int_at("items.0.number")
+      == 4
+    expect root.get("/tasks/99/history").status() == 404
+  })
+}
+
+test "a task that reports on time, and then finishes, is never escalated" {
+  with_server(() => {
+    root = log_in("root")
+    web = new_host(root, "web")
+    for sequence in 0..4 {
+      _ = report(web, "backup", sequence)
+      wait(9s)
+    }
+
+    last = web.post("/checkpoints", `{"task":"backup","sequence":4,"finished":true}`)
+    expect is_accepted(last) and last.json_at("deadline") == "null"
+    wait(1m)
+    expect history_of(root, last.int_at("task_id")).is_empty()
+  })
+}
+
+test "only a newer checkpoint from its own host brings a task back" {
+  with_server(() => {
+    root = log_in("root")
+    (web, mail) = (new_host(root, "web"), new_host(root, "mail"))
+    id = report(web, "backup", 5, 1).int_at("task_id")
+    expect becomes_true(10s, () => stage_of(root, id) == "halt")
+
+    _ = (report(web, "backup", 4), report(web, "backup", 5), report(web, "other", 6))
+    _ = report(mail, "backup", 6)
+    expect stage_of(root, id) == "halt"
+
+    expect report(web, "backup", 6).text_at("stage") == "healthy"
+    expect history_of(root, id) == every_miss + ["checkpoint healthy"]
+    expect root.get("/tasks/{id}/history").int_at("items.4.sequence") == 6
+  })
+}
+
+test "a late checkpoint counts as a miss, even if it gets there before the job" {
+  with_server(() => {
+    root = log_in("root")
+    web = new_host(root, "web")
+    id = report(web, "backup", 1).int_at("task_id")
+    move_clock(11s)
+    expect stage_of(root, id) == "healthy"
+    expect is_accepted(report(web, "backup", 2))
+    expect history_of(root, id) == ["missed_deadline warn", "checkpoint healthy"]
+  })
+}
+
+test "a long outage costs a task one stage" {
+  with_server(() => {
+    root = log_in("root")
+    id = report(new_host(root, "web"), "backup", 1).int_at("task_id")
+    kill()
+    wait(5h)
+    start([])
+    wait(8s)
+    expect history_of(root, id) == ["missed_deadline warn"]
   })
 }

@@ -2,18 +2,19 @@
 import error
 import json { Json }
 import sql { Row }
-import server/db { Page }
+import server/db { Page, Tx }
 import server/http { SignedIn }
 import server/owned
 import server/row_ids { Id }
 import server/verbs { Verbs }
-import ./escalation { Stage }
+import ./escalation { Cause, Stage }
 import ./hosts { HostName }
 import ./ledger { Tasks }
 
 pub fn add_routes(edit router: http.Router<Text>) {
   router.read("GET /tasks", list_tasks)
   router.read("GET /tasks/:id", show_task)
+  router.query("GET /tasks/:id/history", show_history)
 }
 
 type Paging = owned.Wanted<100>
@@ -40,4 +41,19 @@ fn list_tasks(_: SignedIn<Text>, filter: Filter, paging: Paging) -> Page<TaskVie
 
 fn show_task(_: SignedIn<Text>, id: Int) -> TaskView {
   error.found(db.find<TaskView>(ledger.tasks(), id))
+}
+
+data ChangeView is Json, Row {
+  number: Int,
+  from_stage: Stage,
+  to_stage: Stage,
+  cause: Cause,
+  at: Moment,
+  missed_deadline: Moment?,
+  sequence: Int?,
+}
+
+fn show_history(_: SignedIn<Text>, edit tx: Tx, id: Int, paging: Paging) -> Page<ChangeView> {
+  _ = error.found(tx.find<TaskView>(ledger.tasks(), id))
+  tx.page<ChangeView>(ledger.history_of(id), "number", paging.page())
 }
