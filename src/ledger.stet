@@ -45,6 +45,11 @@ pub fn report(edit tx: Tx, host: Str, name: Str, checkpoint: Checkpoint) -> Repo
   Reported { id: locked.id, is_accepted, task: locked.head.task }
 }
 
+pub fn clear(edit tx: Tx, id: Int, operator_id: Str) {
+  var locked = lock(edit tx, id)
+  handle(edit tx, edit locked, :clear(operator_id))
+}
+
 // Escalates each task whose deadline passes, until the server stops.
 pub fn watch_deadlines() {
   jobs_sql.times(Tasks.whole(), "deadline", key: "id").when_due(check_deadline)

@@ -256,3 +256,47 @@ test "a long outage costs a task one stage" {
     expect history_of(root, id) == ["missed_deadline warn"]
   })
 }
+
+// ## Clearing
+
+fn clear(operator: TestClient, id: Int) -> Reply { operator.post("/tasks/{id}/clear", "") }
+
+test "a cleared task is healthy and watched again, and its history names the operator" {
+  with_server(() => {
+    root = log_in("root")
+    web = new_host(root, "web")
+    id = report(web, "backup", 5, 1).int_at("task_id")
+    expect becomes_true(10s, () => stage_of(root, id) == "halt")
+
+    expect clear(root, id).text_at("stage") == "healthy"
+    expect not is_accepted(report(web, "backup", 4))
+    expect root.get("/tasks/{id}/history").text_at("items.4.operator") == "root"
+
+    expect becomes_true(10s, () => stage_of(root, id) == "halt")
+    expect history_of(root, id) == every_miss + ["clear healthy"] + every_miss
+    expect clear(root, 99).status() == 404
+  })
+}
+
+test "clearing a healthy task changes nothing" {
+  with_server(() => {
+    root = log_in("root")
+    first = report(new_host(root, "web"), "backup", 1)
+    wait(5s)
+    expect clear(root, first.int_at("task_id")).json_at("deadline") == first.json_at("deadline")
+    expect history_of(root, first.int_at("task_id")).is_empty()
+  })
+}
+
+test "a clear that's sent again under its idempotency key doesn't undo a later escalation" {
+  with_server(() => {
+    root = log_in("root")
+    id = report(new_host(root, "web"), "backup", 1).int_at("task_id")
+    for _ in 0..2 {
+      expect becomes_true(12s, () => stage_of(root, id) == "warn")
+      expect clear(root.with_header("idempotency-key", "once"), id).status() == 200
+    }
+
+    expect history_of(root, id) == ["missed_deadline warn", "clear healthy", "missed_deadline warn"]
+  })
+}

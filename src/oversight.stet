@@ -4,7 +4,9 @@ import json { Json }
 import sql { Row }
 import server/db { Page, Tx }
 import server/http { SignedIn }
+import server/members_sql
 import server/owned
+import server/row
 import server/row_ids { Id }
 import server/verbs { Verbs }
 import ./escalation { Cause, Stage }
@@ -15,6 +17,7 @@ pub fn add_routes(edit router: http.Router<Text>) {
   router.read("GET /tasks", list_tasks)
   router.read("GET /tasks/:id", show_task)
   router.query("GET /tasks/:id/history", show_history)
+  router.change("POST /tasks/:id/clear", clear_task)
 }
 
 type Paging = owned.Wanted<100>
@@ -51,9 +54,19 @@ data ChangeView is Json, Row {
   at: Moment,
   missed_deadline: Moment?,
   sequence: Int?,
+  operator: Text?,
 }
 
 fn show_history(_: SignedIn<Text>, edit tx: Tx, id: Int, paging: Paging) -> Page<ChangeView> {
   _ = error.found(tx.find<TaskView>(ledger.tasks(), id))
-  tx.page<ChangeView>(ledger.history_of(id), "number", paging.page())
+  changes: sql.Rows<ChangeView> = """
+    select stage_change.*, member.name as operator from {ledger.history_of(id)}
+    left join {members_sql.member_names()} member on member.id = stage_change.operator_id
+    """
+  tx.page<ChangeView>(changes, "number", paging.page())
+}
+
+fn clear_task(operator: SignedIn<Text>, edit tx: Tx, id: Int) -> TaskView {
+  ledger.clear(edit tx, id, operator.id)
+  row.required(tx.find<TaskView>(ledger.tasks(), id))
 }
