@@ -65,5 +65,6 @@ pub Migrations is db.Schema {
           primary key (task_id, number))
         """,
     ),
+    db.step("index_orders", "create index task_orders on task (host, id) where stage <> 'healthy'"),
   ]
 }

@@ -66,7 +66,7 @@ fn check_deadline(_: Text, edit tx: Tx, id: Str) {
 data Head is Row { task: Task = Task {}, change_count: Size = 0 }
 
 // A task whose row this transaction has locked.
-data Locked is Row { id: Int, head: Head }
+data Locked is Row { id: Int, host: Text, name: Text, head: Head }
 
 fn lock(edit tx: Tx, id: Int) -> Locked {
   error.found(tx.find_for_update<Locked>(Tasks.rows(), id))
@@ -149,4 +149,10 @@ fn save(edit tx: Tx, edit locked: Locked, event: Event, now: Moment) {
     recent => recent.record(event, now),
   )
   locked.head = saved.head
+
+  if saved.next is some(change) {
+    tx.log_after_commit(
+      "task {id} ({locked.name} on {locked.host}) is now at {change.to_stage}: {change.cause}"
+    )
+  }
 }

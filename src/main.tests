@@ -300,3 +300,35 @@ test "a clear that's sent again under its idempotency key doesn't undo a later e
     expect history_of(root, id) == ["missed_deadline warn", "clear healthy", "missed_deadline warn"]
   })
 }
+
+// ## Orders and warnings
+
+test "a host is told each stage of its own task, until that recovers" {
+  with_server(() => {
+    root = log_in("root")
+    (web, mail) = (new_host(root, "web"), new_host(root, "mail"))
+    _ = report(web, "steady", 1, 600)
+    id = report(web, "backup", 7, 2).int_at("task_id")
+    expect web.get("/orders").int_at("items.size") == 0
+
+    for index, stage in ["warn", "restart", "isolate", "halt"] {
+      expect becomes_true(3s, () => stage_of(root, id) == stage)
+      order = json.object().put("task_id", id).put("task", "backup").put("stage", stage)
+      expected = order.put("change_number", index + 1).put("sequence", 7).finish()
+      expect web.get("/orders").json_at("items") == "[{expected}]"
+      expect mail.get("/orders").int_at("items.size") == 0
+    }
+
+    _ = report(web, "backup", 8)
+    expect web.get("/orders").int_at("items.size") == 0
+  })
+}
+
+test "a warning is logged" {
+  with_server(() => {
+    _ = report(new_host(log_in("root"), "web"), "backup", 1)
+    since = checkpoint()
+    wait(11s)
+    expect since.was_logged("task 1 (backup on web) is now at warn: missed_deadline")
+  })
+}

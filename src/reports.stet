@@ -1,9 +1,11 @@
 // The routes that a host calls with its key.
 import error
 import json { Json }
+import sql { Row }
 import server/api_keys_sql
-import server/db { Tx }
+import server/db { Page, Tx }
 import server/http { SignedIn }
+import server/owned
 import server/verbs { Verbs }
 import ./escalation { Checkpoint, Seconds, Sequence, Stage }
 import ./ledger
@@ -13,6 +15,7 @@ pub fn add_routes(edit router: http.Router<Text>) {
   router.with(http.Options { caller_kinds: ["device"] }, group => {
     // The sequence number already makes a retry harmless.
     group.change("POST /checkpoints", report, key: :ignored)
+    group.read("GET /orders", list_orders)
   })
 }
 
@@ -48,4 +51,21 @@ fn report(caller: SignedIn<Text>, edit tx: Tx, sent: Report) -> Receipt {
     sequence: task.sequence,
     deadline: task.deadline,
   }
+}
+
+// `change_number` is new for each escalation of a task, so a host can carry each out once.
+data Order { id: Int, name: Text, stage: Stage, change_number: Int, sequence: Sequence? }
+
+Order is Json {
+  id as "task_id"
+  name as "task"
+}
+
+Order is Row { change_number as "change_count" }
+
+// This lists how things stand, and isn't a queue, so a host that has been away never restarts a
+// task that has since recovered.
+fn list_orders(caller: SignedIn<Text>, paging: owned.Wanted<1_000>) -> Page<Order> {
+  host = api_keys_sql.device_of(caller)
+  db.page<Order>(ledger.tasks().where("host = {host} and stage <> 'healthy'"), "id", paging.page())
 }
