@@ -332,3 +332,90 @@ test "a warning is logged" {
     expect since.was_logged("task 1 (backup on web) is now at warn: missed_deadline")
   })
 }
+
+// ## Who may do what
+
+fn add_operator(admin: TestClient, name: Str) -> Reply {
+  admin.post(
+    "/operators",
+    json.object().put("name", name).put("password", password_of(name)).finish(),
+  )
+}
+
+test "only an admin adds or disables an operator, whose clears stay in the history" {
+  with_server(() => {
+    root = log_in("root")
+    ann_id = add_operator(root, "ann").text_at("id")
+    ann = log_in("ann")
+    expect add_operator(root, "ann").status() == 409 and add_operator(ann, "bo").status() == 403
+    expect ann.post("/operators/{ann_id}/disable", "").status() == 403
+
+    _ = add_host(ann, "web")
+    web = with_key("web", add_key(ann, "web", password_of("ann")))
+    id = report(web, "backup", 1).int_at("task_id")
+    expect becomes_true(12s, () => stage_of(ann, id) == "warn")
+    expect clear(ann, id).status() == 200
+
+    expect root.post("/operators/{ann_id}/disable", "").status() == 204
+    expect clear(ann, id).status() == 401 and try_login("ann", password_of("ann")).status() == 403
+    expect root.get("/operators").json_at("items.1.disabled") == "true"
+    expect root.get("/tasks/{id}/history").text_at("items.1.operator") == "ann"
+
+    // If her keys ended with her account, every task on those hosts would be halted.
+    expect is_accepted(report(web, "backup", 2))
+  })
+}
+
+test "logging out or changing a password ends a session" {
+  with_server(() => {
+    (first, second) = (log_in("root"), log_in("root"))
+    expect first.post("/logout", "").status() == 204 and first.get("/tasks").status() == 401
+
+    body =
+      json.object().put("old_password", password_of("root")).put("new_password", "a better one")
+    expect second.post("/password", body.finish()).status() == 200
+    expect second.get("/tasks").status() == 401
+    expect try_login("root", password_of("root")).status() == 401
+    expect try_login("root", "a better one").status() == 200
+  })
+}
+
+test "a host can't act as an operator, nor an operator as a host, nor a stranger as either" {
+  with_server(() => {
+    root = log_in("root")
+    web = new_host(root, "web")
+    id = report(web, "backup", 1).int_at("task_id")
+    forger = as_user("forger").with_header("authorization", "Bearer host_{"0".repeat(32)}")
+
+    for client in [web, anonymous(), forger] {
+      for path in [
+        "/tasks",
+        "/tasks/{id}",
+        "/tasks/{id}/history",
+        "/hosts",
+        "/hosts/web/keys",
+        "/operators",
+      ] {
+        expect client.get(path).status() == 401
+      }
+
+      for path in [
+        "/tasks/{id}/clear",
+        "/hosts",
+        "/hosts/web/keys",
+        "/operators",
+        "/operators/x/disable",
+        "/password",
+        "/logout",
+      ] {
+        expect client.post(path, "\{}").status() == 401
+      }
+
+      expect client.delete("/hosts/web/keys/x").status() == 401
+    }
+
+    for client in [root, anonymous(), forger] {
+      expect report(client, "backup", 2).status() == 401 and client.get("/orders").status() == 401
+    }
+  })
+}

@@ -1,6 +1,10 @@
-// Operators' accounts.
-import server/http { Anyone, NoLimit, Request, Response }
+// Operators' accounts. An admin adds and disables them.
+import json { Json }
+import server/account
+import server/db { Tx }
+import server/http { Anyone, NoLimit, Request, Response, SignedIn, Staff }
 import server/members
+import server/members_sql
 import server/verbs { Verbs }
 import ./database { accounts }
 
@@ -8,10 +12,68 @@ import ./database { accounts }
 pub const admin_role = 1
 
 pub fn add_routes(edit router: http.Router<Text>) {
-  router.with(members.slow, group => group.write("POST /login", log_in))
+  router.write("POST /logout", log_out)
+  router.read("GET /operators", list_operators)
+  router.change("POST /operators/:id/disable", disable_operator)
+
+  // These hash a password, so they get a longer time limit.
+  router.with(members.slow, group => {
+    group.write("POST /login", log_in)
+    group.write("POST /password", change_password)
+    group.write("POST /operators", add_operator)
+  })
+}
+
+data Operator is Json { id: Text, name: Text, role: Int, disabled: Bool }
+
+fn view(member: members.Member) -> Operator {
+  Operator { id: member.id, name: member.name, role: member.role, disabled: member.disabled }
+}
+
+fn reply(status: u16, member: members.Member) -> Response {
+  http.json(status, json.encode(view(member)))
 }
 
 // server/members slows down a guesser itself.
 fn log_in(_: Anyone<NoLimit>, request: Request) -> Response {
-  members.log_in_by_name(request, accounts)
+  members.log_in(
+    request,
+    members.login_in(request, "name"),
+    accounts,
+    (_, member) => reply(200, member),
+  )
+}
+
+fn log_out(operator: SignedIn<Text>, request: Request) -> Response {
+  members.log_out(request, operator, accounts)
+}
+
+data NewPassword is Json { old_password: account.Password, new_password: account.Password }
+
+fn change_password(operator: SignedIn<Text>, request: Request, sent: NewPassword) -> Response {
+  members.new_password(
+    request,
+    operator,
+    sent.old_password,
+    sent.new_password,
+    accounts,
+    (_, member) => reply(200, member),
+  )
+}
+
+data OperatorList is Json { items: List<Operator> }
+
+fn list_operators(_: SignedIn<Text>) -> OperatorList {
+  OperatorList { items: members_sql.list().items.map(view) }
+}
+
+fn add_operator(_: Staff<Text>, request: Request) -> Response {
+  members.sign_up(request, members.login_in(request, "name"), accounts, (_, added) => {
+    reply(201, added.to_member())
+  })
+}
+
+// An account is never deleted, since histories name it.
+fn disable_operator(admin: Staff<Text>, edit tx: Tx, id: Str) {
+  members.disable(edit tx, id, members.as_staff(admin), accounts)
 }
