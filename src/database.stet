@@ -2,6 +2,7 @@
 import server/api_keys_sql
 import server/db
 import server/db_group
+import server/db_rules
 import server/idempotency_sql
 import server/jobs_sql
 import server/members
@@ -66,5 +67,44 @@ pub Migrations is db.Schema {
         """,
     ),
     db.step("index_orders", "create index task_orders on task (host, id) where stage <> 'healthy'"),
+
+    // The rest keep a history true whoever writes, even a later route or someone in psql. Each
+    // reads one entry by its key, so none slows down as a history grows.
+    db.step(
+      "check_stage_change",
+      """
+        alter table stage_change add constraint fits_its_cause check (
+          case when cause = 'missed_deadline' then
+            missed_deadline <= at and (from_stage, to_stage) in (
+              ('healthy', 'warn'), ('warn', 'restart'), ('restart', 'isolate'), ('isolate', 'halt'))
+          else from_stage <> 'healthy' and to_stage = 'healthy' end)
+        """,
+    ),
+    db_rules.on_insert(
+      "change_follows_the_last",
+      "stage_change",
+      """
+        new.number <= (select change_count from task where id = new.task_id)
+        and new.from_stage = case when new.number = 1 then 'healthy' else (
+          select to_stage from stage_change where task_id = new.task_id and number = new.number - 1) end
+        """,
+    ),
+    db_rules.on_update("change_is_final", "stage_change", "false"),
+    db_rules.on_delete("change_is_kept", "stage_change", "false"),
+    db_rules.always(
+      "stage_matches_history",
+      "task",
+      """
+        stage = case when change_count = 0 then 'healthy' else (
+          select to_stage from stage_change where task_id = task.id and number = task.change_count) end
+        """,
+    ),
+    db_rules.on_update(
+      "task_never_goes_back",
+      "task",
+      """
+        new.change_count >= old.change_count and coalesce(new.sequence, -1) >= coalesce(old.sequence, -1)
+        """,
+    ),
   ]
 }

@@ -1,5 +1,6 @@
 // These tests run the real server beside an empty database, on a simulated network and clock.
 import json
+import sql
 import server/db { Schema }
 import server/scenarios {
   Reply, TestClient, anonymous, as_user, becomes_true, checkpoint, count_writes_containing, kill,
@@ -417,5 +418,53 @@ test "a host can't act as an operator, nor an operator as a host, nor a stranger
     for client in [root, anonymous(), forger] {
       expect report(client, "backup", 2).status() == 401 and client.get("/orders").status() == 401
     }
+  })
+}
+
+// ## What the database refuses
+
+// Sends the statements in one transaction, as someone in psql might.
+fn is_saved(statements: [Sql]) -> Bool {
+  with db.Pool = db.new_pool(), db.Db = test_db.of_scene() {
+    db.transaction(tx => {
+      for statement in statements { tx.execute(db.unchecked(statement)) }
+    }) catch _ {
+      return false
+    }
+  }
+
+  true
+}
+
+fn move_to(stage: Str, number: Int) -> Sql {
+  "update task set stage = {stage}, change_count = {number}"
+}
+
+fn add_miss(number: Int, from: Str, to: Str) -> Sql {
+  """
+    insert into stage_change (task_id, number, from_stage, to_stage, cause, at, missed_deadline)
+    values (1, {number}, {from}, {to}, 'missed_deadline', now(), now())
+    """
+}
+
+test "the database refuses a write that would make a history untrue" {
+  with_server(() => {
+    _ = report(new_host(log_in("root"), "web"), "backup", 5, 600)
+    expect is_saved([move_to("warn", 1), add_miss(1, "healthy", "warn")])
+
+    expect not is_saved([move_to("restart", 1)])
+    expect not is_saved([move_to("restart", 2)])
+    expect not is_saved([move_to("healthy", 0)])
+    expect not is_saved([add_miss(2, "warn", "restart")])
+    expect not is_saved([move_to("isolate", 2), add_miss(2, "warn", "isolate")])
+    expect not is_saved([move_to("isolate", 2), add_miss(2, "restart", "isolate")])
+    expect not is_saved([move_to("restart", 3), add_miss(3, "warn", "restart")])
+    expect not is_saved([move_to("healthy", 2), add_miss(2, "warn", "healthy")])
+    expect not is_saved(["update task set deadline = null"])
+    expect not is_saved(["update task set sequence = 4"])
+
+    expect is_saved([move_to("restart", 2), add_miss(2, "warn", "restart")])
+    expect not is_saved(["update stage_change set at = now() + interval '1 hour'"])
+    expect not is_saved(["delete from stage_change where number = 1"])
   })
 }
