@@ -1,10 +1,11 @@
 // These tests run the real server beside an empty database, on a simulated network and clock.
 import json
 import sql
+import tasks
 import server/db { Schema }
 import server/scenarios {
   Reply, TestClient, anonymous, as_user, becomes_true, checkpoint, count_writes_containing, kill,
-  move_clock, start, wait,
+  move_clock, set_peer, start, wait,
 }
 import server/test_db
 
@@ -466,5 +467,82 @@ test "the database refuses a write that would make a history untrue" {
     expect is_saved([move_to("restart", 2), add_miss(2, "warn", "restart")])
     expect not is_saved(["update stage_change set at = now() + interval '1 hour'"])
     expect not is_saved(["delete from stage_change where number = 1"])
+  })
+}
+
+// ## Races and faults
+
+test "checkpoints that arrive together make one task, which keeps the newest" {
+  with_server(() => {
+    root = log_in("root")
+    web = new_host(root, "web")
+    sequences = [2, 3, 1, 3]
+    replies = simulate(only: [], () => {
+      tasks.map_index(4, i => report(web, "backup", sequences[i], sequences[i] * 100))
+    })
+
+    expect replies.all(reply => reply.status() == 200)
+    expect is_accepted(replies[1]) != is_accepted(replies[3])
+    listed = root.get("/tasks")
+    expect listed.int_at("items.size") == 1 and listed.int_at("items.0.sequence") == 3
+    expect time_at(listed, "items.0.deadline") - Moment.from_ms(checkpoint().at) > 200s
+  })
+}
+
+test "a deadline, a checkpoint and a clear that meet count one miss and one recovery" {
+  with_server(() => {
+    root = log_in("root")
+    web = new_host(root, "web")
+    id = report(web, "backup", 1).int_at("task_id")
+    simulate(only: [], () => {
+      move_clock(11s)
+      wait(each(0ms, 500ms))  // The job looks twice a second.
+      (reported, cleared) = tasks.all(() => report(web, "backup", 2), () => clear(root, id))
+      expect is_accepted(reported) and cleared.status() == 200
+    })
+
+    wait(2s)
+    [missed, recovered] = history_of(root, id) else panic("the history should have two entries")
+    expect missed == "missed_deadline warn"
+    expect recovered == "checkpoint healthy" or recovered == "clear healthy"
+    expect stage_of(root, id) == "healthy"
+  })
+}
+
+// A fault can last for minutes, so these deadlines are hours apart.
+test "whatever fails, a missed deadline counts once, and a checkpoint that's sent again counts once" {
+  set_time_limit(5m)
+  with_server(() => {
+    root = log_in("root")
+    web = new_host(root, "web")
+    id = report(web, "backup", 1, 7_200).int_at("task_id")
+    first = simulate(() => {
+      move_clock(2h)
+      wait(1s)
+      report(web, "backup", 2, 7_200)
+    })
+
+    expect becomes_true(2m, () => root.get("/tasks/{id}").end is :status(200))
+    if first.end is :status(200) { expect root.get("/tasks/{id}").int_at("sequence") == 2 }
+    expect becomes_true(2m, () => report(web, "backup", 2, 7_200).end is :status(200))
+    expect history_of(root, id) == ["missed_deadline warn", "checkpoint healthy"]
+
+    // The job is still watching.
+    move_clock(2h)
+    expect becomes_true(2m, () => stage_of(root, id) == "warn")
+  })
+}
+
+test "deadlines are checked again once the database is back" {
+  with_server(() => {
+    root = log_in("root")
+    web = new_host(root, "web")
+    id = report(web, "backup", 1, 120).int_at("task_id")
+    set_peer("sql", :down)
+    expect report(web, "backup", 2).status() == 503
+    wait(10m)
+    set_peer("sql", :ok)
+    wait(1m)
+    expect history_of(root, id) == ["missed_deadline warn"]
   })
 }
