@@ -20,6 +20,10 @@ import ./operators
 import ./oversight
 import ./reports
 
+// Apart from the library's own tables, only these write to the database. So once a task has been
+// added, it only changes in `ledger.save`.
+claim never uses Db.write except [ledger.save, ledger.lock_or_add, hosts.add_host]
+
 fn add_routes(edit router: http.Router<Text>) {
   operators.add_routes(edit router)
   hosts.add_routes(edit router)
