@@ -1,0 +1,154 @@
+#!/usr/bin/env python3
+"""Runs two copies of the built server on one database, and kills one while tasks are escalating.
+
+Every history then has to replay to its task's stage. Set TASKS to try a larger fleet.
+"""
+import http.client
+import json
+import os
+import subprocess
+import threading
+import time
+from concurrent.futures import ThreadPoolExecutor
+from datetime import datetime, timedelta
+
+TASKS = int(os.environ.get("TASKS", 200))
+PORTS = [int(os.environ["PORT"]), int(os.environ["PORT"]) + 1]
+PASSWORD = "a password for this script"
+STAGES = ["healthy", "warn", "restart", "isolate", "halt"]
+connections = threading.local()
+
+
+def call(port, method, path, token=None, body=None, expect=200):
+    connection = vars(connections).setdefault(
+        str(port), http.client.HTTPConnection("127.0.0.1", port, timeout=60)
+    )
+    headers = {"content-type": "application/json"}
+    if token:
+        headers["authorization"] = f"Bearer {token}"
+    try:
+        connection.request(method, path, None if body is None else json.dumps(body), headers)
+        reply = connection.getresponse()
+        text = reply.read()
+    except OSError:
+        connection.close()
+        raise
+    assert reply.status == expect, (method, path, reply.status, text)
+    return json.loads(text) if reply.getheader("content-type", "").count("json") else None
+
+
+def all_pages(path, token):
+    items, after = [], ""
+    while True:
+        page = call(PORTS[0], "GET", f"{path}{'&' if '?' in path else '?'}after={after}", token)
+        items += page["items"]
+        after = page.get("next")
+        if not after:
+            return items
+
+
+def wait_until(what, condition, seconds=90):
+    started = time.monotonic()
+    while not condition():
+        assert time.monotonic() - started < seconds, f"gave up waiting until {what}"
+        time.sleep(0.2)
+    print(f"{what} after {time.monotonic() - started:.1f} s")
+
+
+def is_up(port):
+    try:
+        call(port, "GET", "/healthz")
+        return True
+    except OSError:
+        return False
+
+
+def start(port):
+    settings = {"PORT": str(port), "ADMIN_NAME": "root", "ADMIN_PASSWORD": PASSWORD}
+    with open(f"server-{port}.log", "w") as log:
+        return subprocess.Popen([os.environ["PROGRAM"]], env=os.environ | settings, stderr=log)
+
+
+def moment(text):
+    return datetime.fromisoformat(text.replace("Z", "+00:00"))
+
+
+def check_history(task, history):
+    stage, changed_at = 0, None
+    for number, change in enumerate(history, 1):
+        assert change["number"] == number and change["from_stage"] == STAGES[stage], history
+        if change["cause"] == "missed_deadline":
+            stage += 1
+            assert moment(change["missed_deadline"]) <= moment(change["at"]), history
+            if changed_at:
+                assert moment(change["at"]) - changed_at >= timedelta(seconds=1), history
+        else:
+            stage = 0
+        assert change["to_stage"] == STAGES[stage], history
+        changed_at = moment(change["at"])
+    assert task["stage"] == STAGES[stage], (task, history)
+
+
+def run(servers, pool):
+    wait_until("both servers are up", lambda: all(map(is_up, PORTS)))
+    root = call(PORTS[0], "POST", "/login", body={"name": "root", "password": PASSWORD})["token"]
+    host = "h" * 253
+    call(PORTS[1], "POST", "/hosts", root, {"name": host}, expect=201)
+    new_key = {"password": PASSWORD, "label": "🔑" * 200}
+    key = call(PORTS[0], "POST", f"/hosts/{host}/keys", root, new_key, expect=201)["key"]
+
+    def report(port, task, sequence, seconds):
+        body = {"task": task, "sequence": sequence, "due_in_seconds": seconds}
+        return call(port, "POST", "/checkpoints", key, body)
+
+    # The largest of everything.
+    steady = report(PORTS[1], "🐕" * 200, 2**63 - 1, 31_622_400)
+    assert steady["accepted"] and steady["sequence"] == 2**63 - 1
+
+    # Each checkpoint goes to both servers at once, and only one may accept it.
+    started = time.monotonic()
+    replies = list(pool.map(lambda i: report(PORTS[i % 2], f"t{i // 2}", 1, 1), range(TASKS * 2)))
+    print(f"{len(replies) / (time.monotonic() - started):.0f} checkpoints a second")
+    for first, second in zip(replies[::2], replies[1::2]):
+        assert first["task_id"] == second["task_id"] and first["accepted"] != second["accepted"]
+
+    # Clears and checkpoints race with both servers' deadline checks.
+    ids = [reply["task_id"] for reply in replies[::2]]
+    time.sleep(1)
+
+    def recover(i):
+        if i % 2:
+            assert report(PORTS[1], f"t{i // 2}", 2, 1)["accepted"]
+        else:
+            assert call(PORTS[0], "POST", f"/tasks/{ids[i // 2]}/clear", root)["stage"] == "healthy"
+
+    list(pool.map(recover, range(TASKS * 2)))
+    time.sleep(1.5)
+    servers[1].kill()
+
+    def are_all_halted():
+        return sum(order["stage"] == "halt" for order in all_pages("/orders", key)) == TASKS
+
+    wait_until("every silent task is halted", are_all_halted, seconds=90 + TASKS // 20)
+    tasks = all_pages("/tasks", root)
+    assert [task["stage"] for task in tasks] == ["healthy"] + ["halt"] * TASKS
+    histories = pool.map(lambda task: all_pages(f"/tasks/{task['id']}/history", root), tasks)
+    for task, history in zip(tasks, histories):
+        check_history(task, history)
+
+    servers[0].terminate()
+    assert servers[0].wait(30) == 0
+
+
+def main():
+    servers = [start(port) for port in PORTS]
+    try:
+        with ThreadPoolExecutor(8) as pool:
+            run(servers, pool)
+    finally:
+        for server in servers:
+            server.kill()
+            server.wait()
+
+
+main()
