@@ -1,7 +1,7 @@
 #!/usr/bin/env python3
 """Runs two copies of the built server on one database, and kills one while tasks are escalating.
 
-Every history then has to replay to its task's stage. Set TASKS to try a larger fleet.
+Every history then has to replay to its task's stage.
 """
 import http.client
 import json
@@ -12,7 +12,7 @@ import time
 from concurrent.futures import ThreadPoolExecutor
 from datetime import datetime, timedelta
 
-TASKS = int(os.environ.get("TASKS", 200))
+TASKS = 200
 PORTS = [int(os.environ["PORT"]), int(os.environ["PORT"]) + 1]
 PASSWORD = "a password for this script"
 STAGES = ["healthy", "warn", "restart", "isolate", "halt"]
@@ -129,7 +129,7 @@ def run(servers, pool):
     def are_all_halted():
         return sum(order["stage"] == "halt" for order in all_pages("/orders", key)) == TASKS
 
-    wait_until("every silent task is halted", are_all_halted, seconds=90 + TASKS // 20)
+    wait_until("every silent task is halted", are_all_halted)
     tasks = all_pages("/tasks", root)
     assert [task["stage"] for task in tasks] == ["healthy"] + ["halt"] * TASKS
     histories = pool.map(lambda task: all_pages(f"/tasks/{task['id']}/history", root), tasks)
