@@ -15,3 +15,19 @@
 5. Every stage change is in the task's history with its cause, and replaying the history gives the current stage.
 6. A task that hasn't finished or been halted is always being watched.
 7. A host can only report for its own tasks and see its own orders, and only while its key is valid.
+
+## Other rules
+- A deadline is given in seconds, from 1 to 31,622,400 (366 days), and counts from when the database takes the checkpoint. Hosts' clocks don't matter.
+- A checkpoint or a clear that comes after the deadline is too late, even if the service hadn't noticed yet. The history shows the miss, and then the recovery.
+- Deadlines go on passing while the service or its database is down, but one such outage of any length costs a task at most one stage. If the service is up and a host can't reach it, that host's tasks go through every stage.
+- A warning is a line in the server's log, the stage in the operators' list, and an entry in the host's orders. Nobody is paged or mailed.
+- A task is known by its host and its exact name, of 1 to 200 printable characters. One that moves to another host is a new task, so finish the old one.
+- A sequence number is from 0 to 2^63 - 1, and nothing ever lowers a task's. A later run under the same name has to go on from a higher one, even if the last run finished.
+- An ignored checkpoint gets 200 with `"accepted": false`.
+- A clear gives the task a new deadline, as far off as its last checkpoint allowed. Clearing a healthy task changes nothing.
+- A task's first checkpoint, and any that leaves its stage as it was, isn't in its history.
+- Tasks, histories, hosts and accounts are never deleted.
+- A host's name has up to 253 of a-z, 0-9, `.`, `-` and `_`, and begins with a letter or a digit.
+- Any operator may see and clear any task, and manage any host's keys.
+- A host may have several keys, so that one can be replaced with no gap. A key works until it's revoked, even if the operator who made it is disabled.
+- An operator's session lasts 24 hours. Admins only come from the settings, and one can't disable another.

@@ -1,4 +1,8 @@
 // A watchdog for long tasks on many hosts. Any number of copies can share the database.
+//
+// escalation.stet has the rules, ledger.stet applies them to stored tasks, and database.stet has
+// the tables. Hosts call the routes in reports.stet, and operators call those in oversight.stet,
+// hosts.stet and operators.stet.
 
 import cores
 import settings
