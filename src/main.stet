@@ -13,7 +13,6 @@ import server/auth
 import server/config
 import server/db { Db }
 import server/http
-import server/members
 import server/members_sql
 import server/session
 import server/session_sql
@@ -60,14 +59,7 @@ fn main() {
   // different tasks would conflict with each other.
   var opened = db.open_from_settings(db.all_read_committed())
   opened.migrate<database.Migrations>()
-  with Db = opened {
-    members.add_admin_from_env(
-      "ADMIN_NAME",
-      "ADMIN_PASSWORD",
-      database.accounts,
-      operators.admin_role,
-    )
-  }
+  with Db = opened { operators.add_first_admin() }
 
   cores.each(config.core_count(port), _ => {
     with Db = opened, session.Sessions = session_sql.in_db() {

@@ -510,13 +510,12 @@ test "a deadline, a checkpoint and a clear that meet count one miss and one reco
 }
 
 // A fault can last for minutes, so these deadlines are hours apart.
-test "whatever fails, a missed deadline counts once, and a checkpoint that's sent again counts once" {
-  set_time_limit(5m)
+fn miss_and_recover_under_faults(replay: Str = "") {
   with_server(() => {
     root = log_in("root")
     web = new_host(root, "web")
     id = report(web, "backup", 1, 7_200).int_at("task_id")
-    first = simulate(() => {
+    first = simulate(replay: replay, () => {
       move_clock(2h)
       wait(1s)
       report(web, "backup", 2, 7_200)
@@ -531,6 +530,17 @@ test "whatever fails, a missed deadline counts once, and a checkpoint that's sen
     move_clock(2h)
     expect becomes_true(2m, () => stage_of(root, id) == "warn")
   })
+}
+
+test "whatever fails, a missed deadline counts once, and a checkpoint that's sent again counts once" {
+  set_time_limit(5m)
+  miss_and_recover_under_faults()
+}
+
+test "the server starts even if its connection is reset while it adds the admin" {
+  miss_and_recover_under_faults(
+    "random_fault(step, 1), random_fault(step, 2), random_fault(step, 8), random_fault(step, 9), order(3773064000), dice(943266)"
+  )
 }
 
 test "deadlines are checked again once the database is back" {

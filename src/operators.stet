@@ -1,4 +1,5 @@
 // Operators' accounts. An admin adds and disables them.
+import backoff
 import json { Json }
 import server/account
 import server/db { Tx }
@@ -10,6 +11,16 @@ import ./database { accounts }
 
 // Other operators have the role 0.
 pub const admin_role = 1
+
+// This runs at every start, and only uses a name once, so it's safe to repeat. It waits out a
+// database that's briefly away, since no deadline is checked until the server has started.
+pub fn add_first_admin() {
+  backoff.retry(
+    () => members.add_admin_from_env("ADMIN_NAME", "ADMIN_PASSWORD", accounts, admin_role),
+    should_retry: e => e.status is 503 | 504,
+    max_attempts: 20,
+  )
+}
 
 pub fn add_routes(edit router: http.Router<Text>) {
   router.write("POST /logout", log_out)
