@@ -89,6 +89,11 @@ fn report(host: TestClient, task: Str, sequence: Int, due_in_seconds: Int = 10) 
   host.post("/checkpoints", body.put("due_in_seconds", due_in_seconds).finish())
 }
 
+fn finish(host: TestClient, task: Str, sequence: Int) -> Reply {
+  body = json.object().put("task", task).put("sequence", sequence)
+  host.post("/checkpoints", body.put("finished", true).finish())
+}
+
 fn is_accepted(reply: Reply) -> Bool { reply.json_at("accepted") == "true" }
 
 fn time_at(reply: Reply, path: Str) -> Moment { json.decode<Moment>(reply.json_at(path)) }
@@ -247,6 +252,25 @@ test "a late checkpoint counts as a miss, even if it gets there before the job" 
   })
 }
 
+test "an old checkpoint for an overdue task is ignored, and the miss still counts once" {
+  with_server(() => {
+    root = log_in("root")
+    web = new_host(root, "web")
+    id = report(web, "backup", 5, 600).int_at("task_id")
+    for index, (sequence, stage) in [(4, "warn"), (5, "restart"), (0, "isolate"), (5, "halt")] {
+      move_clock(11m)
+      expect history_of(root, id).size == index  // The job hasn't noticed yet.
+      ignored = report(web, "backup", sequence, 7_200)
+      expect not is_accepted(ignored)
+      expect ignored.text_at("stage") == stage and ignored.int_at("sequence") == 5
+
+      wait(2s)
+      expect history_of(root, id) == every_miss[..index + 1]
+      expect root.get("/tasks/{id}").json_at("deadline") == ignored.json_at("deadline")
+    }
+  })
+}
+
 test "a long outage costs a task one stage" {
   with_server(() => {
     root = log_in("root")
@@ -256,6 +280,37 @@ test "a long outage costs a task one stage" {
     start([])
     wait(8s)
     expect history_of(root, id) == ["missed_deadline warn"]
+  })
+}
+
+// Returns one field of each item in a list.
+fn column(page: Reply, field: Str) -> List<Text> {
+  List.filled_by(page.int_at("items.size"), i => page.text_at("items.{i}.{field}"))
+}
+
+test "the list narrows to each stage, with the tasks that have no deadline" {
+  with_server(() => {
+    root = log_in("root")
+    (web, mail) = (new_host(root, "web"), new_host(root, "mail"))
+    _ = (finish(web, "finished", 1), report(mail, "steady", 1, 7_200))
+
+    // Each task is named for the stage that it ends at.
+    for name in ["halt", "isolate", "restart", "warn"] {
+      id = report(web, name, 1, 600).int_at("task_id")
+      move_clock(11m)
+      expect becomes_true(2s, () => stage_of(root, id) == "warn")
+    }
+
+    for stage in ["warn", "restart", "isolate", "halt"] {
+      expect column(root.get("/tasks?stage={stage}"), "name") == [stage]
+      expect column(root.get("/tasks?stage={stage}&host=web"), "name") == [stage]
+      expect column(root.get("/tasks?stage={stage}&host=mail"), "name").is_empty()
+    }
+
+    expect column(root.get("/tasks?stage=healthy"), "name") == ["finished", "steady"]
+    expect column(root.get("/tasks?host=web"), "name")
+      == ["finished", "halt", "isolate", "restart", "warn"]
+    expect root.get("/tasks?stage=halted").status() == 400
   })
 }
 
@@ -287,6 +342,34 @@ test "clearing a healthy task changes nothing" {
     wait(5s)
     expect clear(root, first.int_at("task_id")).json_at("deadline") == first.json_at("deadline")
     expect history_of(root, first.int_at("task_id")).is_empty()
+  })
+}
+
+test "clearing a task that has finished doesn't start watching it again" {
+  with_server(() => {
+    root = log_in("root")
+    web = new_host(root, "web")
+    id = report(web, "backup", 1, 1).int_at("task_id")
+    _ = finish(web, "backup", 2)
+    expect clear(root, id).json_at("deadline") == "null"
+    wait(10s)
+    expect history_of(root, id).is_empty() and web.get("/orders").int_at("items.size") == 0
+  })
+}
+
+test "a late clear counts the miss, even if it gets there before the job" {
+  with_server(() => {
+    root = log_in("root")
+    first = report(new_host(root, "web"), "backup", 1)
+    id = first.int_at("task_id")
+    move_clock(11s)
+    expect stage_of(root, id) == "healthy"
+
+    cleared = clear(root, id)
+    expect history_of(root, id) == ["missed_deadline warn", "clear healthy"]
+    history = root.get("/tasks/{id}/history")
+    expect history.json_at("items.0.missed_deadline") == first.json_at("deadline")
+    expect time_at(cleared, "deadline") == time_at(history, "items.1.at") + 10s
   })
 }
 
