@@ -24,6 +24,11 @@ fn try_login(name: Str, password: Str) -> Reply {
 
 fn log_in(name: Str) -> TestClient { as_user(name).with_login(try_login(name, password_of(name))) }
 
+fn change_password(operator: TestClient, from: Str, to: Str) -> Reply {
+  body = json.object().put("old_password", from).put("new_password", to)
+  operator.post("/password", body.finish())
+}
+
 test "the first admin logs in with the password from the settings" {
   with_server(() => {
     expect try_login("root", password_of("root")).int_at("role") == 1
@@ -158,6 +163,55 @@ test "a revoked key stops working, and the host's other key goes on with its tas
     expect root.delete("/hosts/web/keys/{first.text_at("id")}").status() == 204
     expect report(with_key("web", first), "backup", 2).status() == 401
     expect report(with_key("web", second), "backup", 2).int_at("task_id") == id
+  })
+}
+
+test "a revoked key gets no orders" {
+  with_server(() => {
+    root = log_in("root")
+    _ = add_host(root, "web")
+    (first, second) = (add_key(root, "web"), add_key(root, "web"))
+    _ = report(with_key("web", first), "backup", 1, 600)
+    move_clock(11m)
+    expect becomes_true(2s, () => with_key("web", first).get("/orders").contains("backup"))
+
+    expect root.delete("/hosts/web/keys/{first.text_at("id")}").status() == 204
+    expect with_key("web", first).get("/orders").status() == 401
+    expect with_key("web", second).get("/orders").text_at("items.0.task") == "backup"
+  })
+}
+
+test "a checkpoint that races with its key's revocation is saved just if it's answered" {
+  with_server(() => {
+    root = log_in("root")
+    _ = add_host(root, "web")
+    key = add_key(root, "web")
+    (reported, listed) = simulate(only: [], () => {
+      tasks.all(
+        () => report(with_key("web", key), "backup", 1, 600),
+        () => {
+          expect root.delete("/hosts/web/keys/{key.text_at("id")}").status() == 204
+          root.get("/tasks")
+        },
+      )
+    })
+
+    // Once the revocation has been answered, nothing more is saved.
+    expect reported.status() is 200 | 401
+    expect listed.int_at("items.size") == if reported.status() == 200 { 1 } else { 0 }
+    expect root.get("/tasks").body == listed.body
+  })
+}
+
+test "a key works however old it is, and after its maker has changed their password" {
+  with_server(() => {
+    root = log_in("root")
+    web = new_host(root, "web")
+    expect change_password(root, password_of("root"), "a better one").status() == 200
+    for sequence, days in [0, 100, 400, 4_000] {
+      move_clock(24h * days)
+      expect is_accepted(report(web, "backup", sequence)) and web.get("/orders").status() == 200
+    }
   })
 }
 
@@ -451,14 +505,62 @@ test "only an admin adds or disables an operator, whose clears stay in the histo
   })
 }
 
+fn restart_with_admin(name: Str, password: Str) {
+  kill()
+  start(["ADMIN_NAME={name}", "ADMIN_PASSWORD={password}"])
+}
+
+test "an admin can't disable another, or themselves" {
+  with_server(() => {
+    restart_with_admin("boss", password_of("boss"))
+    ids = ["root", "boss"].map(name => try_login(name, password_of(name)).text_at("id"))
+    admins = [log_in("root"), log_in("boss")]
+    for admin in admins {
+      for id in ids {
+        expect admin.post("/operators/{id}/disable", "").status() == 403
+      }
+    }
+
+    for admin in admins { expect column(admin.get("/operators"), "role") == ["1", "1"] }
+  })
+}
+
+test "only a new name in the settings makes an admin" {
+  with_server(() => {
+    body = json.object().put("name", "ann").put("password", password_of("ann")).put("role", 1)
+    expect log_in("root").post("/operators", body.finish()).int_at("role") == 0
+
+    for name in ["ann", "root"] {
+      restart_with_admin(name, "a later password")
+      expect try_login(name, "a later password").status() == 401
+    }
+
+    expect add_operator(log_in("ann"), "bo").status() == 403
+  })
+}
+
+test "a session lasts 24 hours, whether or not it's used" {
+  with_server(() => {
+    (busy, idle) = (log_in("root"), log_in("root"))
+    for hours in [8h, 8h] {
+      move_clock(hours)
+      expect busy.get("/tasks").status() == 200
+    }
+
+    move_clock(8h - 1m)
+    for client in [busy, idle] { expect client.get("/tasks").status() == 200 }
+    move_clock(2m)
+    for client in [busy, idle] { expect client.get("/tasks").status() == 401 }
+    expect log_in("root").get("/tasks").status() == 200
+  })
+}
+
 test "logging out or changing a password ends a session" {
   with_server(() => {
     (first, second) = (log_in("root"), log_in("root"))
     expect first.post("/logout", "").status() == 204 and first.get("/tasks").status() == 401
 
-    body =
-      json.object().put("old_password", password_of("root")).put("new_password", "a better one")
-    expect second.post("/password", body.finish()).status() == 200
+    expect change_password(second, password_of("root"), "a better one").status() == 200
     expect second.get("/tasks").status() == 401
     expect try_login("root", password_of("root")).status() == 401
     expect try_login("root", "a better one").status() == 200
