@@ -741,3 +741,49 @@ test "deadlines are checked again once the database is back" {
     expect history_of(root, id) == ["missed_deadline warn"]
   })
 }
+
+// ## A task that can't be checked
+
+// Changes rows with the database's rules turned off, as a bad restore might.
+fn force(statement: Sql) {
+  expect is_saved([
+    "alter table task disable trigger user",
+    statement,
+    "alter table task enable trigger user",
+  ])
+}
+
+fn count_tasks_at(stage: Str) -> Int {
+  test_db.rows("select id from task where stage = {stage}").size
+}
+
+test "the other tasks are still watched while some tasks' checks keep failing" {
+  set_time_limit(2m)
+  broken = each(1, 300)
+  with_server(() => {
+    root = log_in("root")
+    web = new_host(root, "web")
+
+    // These have a stage that their history doesn't lead to, and the oldest deadlines.
+    force("""
+      insert into task (host, name, stage, sequence, interval_seconds, deadline)
+      select 'web', 'broken ' || n, 'warn', 1, 600, now() - interval '1 hour'
+      from generate_series(1, {broken}::int) n
+      """)
+    since = checkpoint()
+    id = report(web, "backup", 1, 3).int_at("task_id")
+    for stage in ["warn", "restart", "isolate", "halt"] {
+      expect becomes_true(5s, () => stage_of(root, id) == stage)
+    }
+
+    expect history_of(root, id) == every_miss
+    expect since.was_logged("a task's stage doesn't match its history")
+    expect report(web, "broken 1", 2).status() == 500 and clear(root, 1).status() == 500
+    expect count_tasks_at("warn") == broken and history_of(root, 1).is_empty()
+
+    // Once they're mended, their checks go through without a restart.
+    force("update task set stage = 'healthy' where name <> 'backup'")
+    expect becomes_true(70s, () => count_tasks_at("warn") == broken)
+    expect history_of(root, 1) == ["missed_deadline warn"]
+  })
+}

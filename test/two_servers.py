@@ -1,7 +1,8 @@
 #!/usr/bin/env python3
 """Runs two copies of the built server on one database, and kills one while tasks are escalating.
 
-Every history then has to replay to its task's stage.
+Every history then has to replay to its task's stage. Last, psql holds one task's row, which mustn't
+stop the others being watched.
 """
 import http.client
 import json
@@ -89,6 +90,22 @@ def check_history(task, history):
     assert task["stage"] == STAGES[stage], (task, history)
 
 
+def check_held_row(root, add_task):
+    def stage(task_id):
+        return call(PORTS[0], "GET", f"/tasks/{task_id}", root)["stage"]
+
+    command = ["psql", "-XqAt", os.environ["DATABASE_URL"]]
+    with subprocess.Popen(command, stdin=subprocess.PIPE, stdout=subprocess.PIPE, text=True) as psql:
+        held = add_task("held", 2)
+        print(f"begin; select stage from task where id = {held} for update;", file=psql.stdin, flush=True)
+        held_at = psql.stdout.readline().strip()
+        assert held_at in STAGES[:-1], held_at
+        free = add_task("free", 2)
+        wait_until("another task is halted beside the held one", lambda: stage(free) == "halt", 25)
+        assert stage(held) == held_at
+    wait_until("the held task moves on", lambda: stage(held) != held_at)
+
+
 def run(servers, pool):
     wait_until("both servers are up", lambda: all(map(is_up, PORTS)))
     root = call(PORTS[0], "POST", "/login", body={"name": "root", "password": PASSWORD})["token"]
@@ -135,6 +152,8 @@ def run(servers, pool):
     histories = pool.map(lambda task: all_pages(f"/tasks/{task['id']}/history", root), tasks)
     for task, history in zip(tasks, histories):
         check_history(task, history)
+
+    check_held_row(root, lambda task, seconds: report(PORTS[0], task, 1, seconds)["task_id"])
 
     servers[0].terminate()
     assert servers[0].wait(30) == 0
