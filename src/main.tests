@@ -787,3 +787,142 @@ test "the other tasks are still watched while some tasks' checks keep failing" {
     expect history_of(root, 1) == ["missed_deadline warn"]
   })
 }
+
+// ## The server against a plain model
+// The model is written from SPEC.md and NOTES.md, and shares nothing with the server. It counts
+// time in half hours. The clock moves by hours and deadlines fall between those, so the seconds
+// that the test itself takes make no difference.
+
+table ModelId | host: Size | task: Str {
+  web_backup  | 0          | "backup"
+  web_index   | 0          | "index"
+  mail_backup | 1          | "backup"
+}
+
+type SequenceStep = Int where -1 <= it <= 1
+type NextDue = soon | later | finished
+type Action = keep_silent | report(ModelId, SequenceStep, NextDue) | clear(ModelId) | crash
+
+// An action that follows an hour's jump usually gets there before the job does.
+data Turn { is_hour_later: Bool, action: Action }
+type Turns = List<Turn> where it.size <= 16
+
+const stages: List<Text> = ["healthy", "warn", "restart", "isolate", "halt"]
+
+data ModelTask {
+  misses: Size = 0,
+  sequence: Int = 1,
+  allowed: Int = 1,
+  deadline: Int? = 1,
+  history: List<Text> = [],
+}
+
+fn ModelTask.pass_time(edit self, now: Int) {
+  if @deadline is some(deadline) and deadline <= now {
+    @misses += 1
+    @deadline = if @misses == 4 { none } else { now + @allowed }
+    @history.push("missed_deadline {stages[@misses]}")
+  }
+}
+
+fn ModelTask.recover(edit self, cause: Str, now: Int) {
+  if @misses > 0 { @history.push("{cause} healthy") }
+  @misses = 0
+  @deadline = now + @allowed
+}
+
+fn ModelTask.expect_shown(self, reply: Reply, start: Moment) {
+  expect reply.text_at("stage") == stages[@misses] and reply.int_at("sequence") == @sequence
+  deadline = json.decode<Moment?>(reply.json_at("deadline"))
+  expect deadline.map(at => (at - start).seconds() / 1_800) == @deadline
+}
+
+fn compare_with_model(turns: [Turn]) {
+  with_server(() => {
+    root = log_in("root")
+    hosts = [new_host(root, "web"), new_host(root, "mail")]
+    started = Moment.from_ms(checkpoint().at)
+    ids = ModelId.all.map(it => report(hosts[it.host], it.task, 1, 1_800).int_at("task_id"))
+    var model = ids.map(_ => ModelTask {}), now = 0
+
+    for turn in turns {
+      if turn.is_hour_later {
+        move_clock(1h)
+        now += 2
+        for edit task in model { task.pass_time(now) }
+      }
+
+      match turn.action {
+        :keep_silent => {}
+        :report(it, step, due) => {
+          edit task = model[Int(it)]
+          (sequence, allowed) = (task.sequence + step, if due == :soon { 1 } else { 3 })
+          reply = if due == :finished {
+            finish(hosts[it.host], it.task, sequence)
+          } else {
+            report(hosts[it.host], it.task, sequence, allowed * 1_800)
+          }
+
+          if step > 0 {
+            task.sequence = sequence
+            task.allowed = allowed
+            task.recover("checkpoint", now)
+            if due == :finished { task.deadline = none }
+          }
+
+          expect is_accepted(reply) == (step > 0) and reply.int_at("task_id") == ids[Int(it)]
+          task.expect_shown(reply, started)
+        }
+        :clear(it) => {
+          edit task = model[Int(it)]
+          if task.misses > 0 { task.recover("clear", now) }
+          task.expect_shown(clear(root, ids[Int(it)]), started)
+        }
+        :crash => {
+          kill()
+          start([])
+        }
+      }
+
+      wait(1s)
+      for index, task in model {
+        task.expect_shown(root.get("/tasks/{ids[index]}"), started)
+        expect history_of(root, ids[index]) == task.history
+      }
+
+      for misses, stage in stages {
+        at_stage = ModelId.all.filter(it => model[Int(it)].misses == misses)
+        expect column(root.get("/tasks?stage={stage}"), "id")
+          == at_stage.map(it => "{ids[Int(it)]}")
+      }
+
+      for index, host in hosts {
+        troubled = ModelId.all.filter(it => it.host == index and model[Int(it)].misses > 0)
+        orders = host.get("/orders")
+        expect column(orders, "task_id") == troubled.map(it => "{ids[Int(it)]}")
+        expect column(orders, "stage") == troubled.map(it => stages[model[Int(it)].misses])
+        expect column(orders, "change_number")
+          == troubled.map(it => "{model[Int(it)].history.size}")
+      }
+    }
+  })
+}
+
+test "the server agrees with the model, whatever hosts and operators do" (turns: Turns) {
+  set_time_limit(5m)
+  compare_with_model(turns)
+}
+
+// Generated turns seldom leave a task alone for long enough to reach the last stages.
+test "the server agrees with the model on each event, on time or late, at each stage" {
+  set_time_limit(2m)
+  silence = List.filled(each(0..5), Turn { is_hour_later: true, action: :keep_silent })
+  action: Action = each(
+    :report(:web_backup, 0, :finished),
+    :report(:web_backup, 1, :later),
+    :report(:web_backup, 1, :finished),
+    :clear(:web_backup),
+  )
+  event = Turn { is_hour_later: each(false, true), action }
+  compare_with_model(silence + [event, Turn { is_hour_later: true, action: :clear(:web_backup) }])
+}
