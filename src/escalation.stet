@@ -67,6 +67,8 @@ pub fn Task.accepts(self, checkpoint: Checkpoint) -> Bool {
 
 // A halted task has no deadline, and any other that's in trouble has one.
 pub fn Task.is_valid(self) -> Bool {
+  claim result == (has_finished(self) or (@deadline is none) == (@stage == :halt))
+
   match @stage {
     :healthy => true
     :warn | :restart | :isolate => @deadline is not none
@@ -104,6 +106,7 @@ pub fn step(task: Task, event: Event, now: Moment) -> Outcome {
   }
 
   claim if event is :clear(_) { after.stage == :healthy }
+  claim if event is :clear(_) and task.stage == :healthy { after == task }
   claim if rank(after.stage) < rank(task.stage) { event is not :deadline_check }
 
   // Any other checkpoint changes nothing, and no other event forgets the last sequence number.
@@ -129,6 +132,9 @@ pub fn step(task: Task, event: Event, now: Moment) -> Outcome {
   claim if task.deadline is not none and after.deadline is none {
     after.stage == :halt or (event is :checkpoint(checkpoint) and checkpoint.due_in_seconds is none)
   }
+
+  // Only its own checkpoint starts the watch on a task that has finished.
+  claim if has_finished(task) and after != task { event is :checkpoint(_) }
 
   claim if task.is_valid() { after.is_valid() }
 
@@ -217,6 +223,8 @@ spec fn is_newer(checkpoint: Checkpoint, task: Task) -> Bool {
   not (task.sequence is some(last) and checkpoint.sequence <= last)
 }
 
+spec fn has_finished(task: Task) -> Bool { task.stage == :healthy and task.deadline is none }
+
 // Returns the rank of the stage that a history leads to, going only by its causes.
 pub spec fn replay(history: [Change]) -> Int {
   last = history.last() else return 0
@@ -237,12 +245,13 @@ pub proof fn history_replays(task: Task, history: [Change], event: Event, now: M
   }
 }
 
-// However late a check comes, and however many copies of the server make it, a task has at least a
-// second to recover before its next escalation.
-pub proof fn never_rushed(task: Task, now: Moment, again: Moment) {
-  require now <= again and again - now < 1s
+// However late a check comes, and however many copies of the server make it, a task that has
+// reported, or been escalated or cleared, gets all the time that its last checkpoint allowed.
+pub proof fn never_rushed(task: Task, event: Event, now: Moment, again: Moment) {
   require now < Moment.from_seconds(253_402_300_800)  // the year 10000
 
-  spec first = step(task, :deadline_check, now)
-  claim first.change is none or step(first.task, :deadline_check, again).change is none
+  spec first = step(task, event, now)
+  claim if first.task != task and again - now < Duration.from_seconds(first.task.interval_seconds) {
+    step(first.task, :deadline_check, again) == Outcome { task: first.task }
+  }
 }
