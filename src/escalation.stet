@@ -47,6 +47,9 @@ pub Change is Row
 
 pub data Outcome { task: Task, change: Change? = none }
 
+// What a request or a check comes to. The history gets `miss` first, and then `recovery`.
+pub data Handled { task: Task, miss: Change?, recovery: Change? = none, is_accepted: Bool = false }
+
 table next_stage(stage: Stage) -> Stage? {
   :healthy => :warn
   :warn    => :restart
@@ -60,7 +63,7 @@ pub fn Task.is_overdue(self, now: Moment) -> Bool {
 }
 
 // A repeat isn't accepted either, or a late retry could make a dead task look healthy.
-pub fn Task.accepts(self, checkpoint: Checkpoint) -> Bool {
+fn Task.accepts(self, checkpoint: Checkpoint) -> Bool {
   last = @sequence else return true
   checkpoint.sequence > last
 }
@@ -76,8 +79,81 @@ pub fn Task.is_valid(self) -> Bool {
   }
 }
 
-// Returns the task as it is after the event, and the entry for its history if its stage changed.
-pub fn step(task: Task, event: Event, now: Moment) -> Outcome {
+// A deadline has been missed even if a checkpoint or a clear gets here before the job does. So this
+// checks the deadline, and then takes the event's own step.
+pub fn handle(task: Task, event: Event, now: Moment) -> Handled {
+  spec after = result.task
+  spec is_missed = task.stage != :halt and task.deadline is some(due) and due <= now
+  spec reached = rank(task.stage) + if is_missed { 1 } else { 0 }
+  spec is_recovery = result.is_accepted or event is :clear(_)
+
+  // A missed deadline is counted once, whichever event finds it.
+  claim (result.miss is not none) == is_missed
+  claim if result.miss is some(miss) {
+    miss.from_stage == task.stage
+      and rank(miss.to_stage) == reached
+      and miss.cause == :missed_deadline
+      and miss.missed_deadline == task.deadline
+      and miss.at == now
+  }
+
+  // A checkpoint is called accepted just if it's newer, and just if its number is the one kept.
+  claim result.is_accepted == (event is :checkpoint(checkpoint) and is_newer(checkpoint, task))
+  claim result.is_accepted == (after.sequence != task.sequence)
+  claim if result.is_accepted and event is :checkpoint(checkpoint) {
+    after.sequence == checkpoint.sequence
+      and if checkpoint.due_in_seconds is some(seconds) {
+        after.deadline == now + Duration.from_seconds(seconds) and after.interval_seconds == seconds
+      } else {
+        after.deadline is none
+      }
+  }
+
+  // An accepted checkpoint or a clear returns a task to healthy, and nothing else does.
+  claim rank(after.stage) == if is_recovery { 0 } else { reached }
+  claim (result.recovery is not none) == (is_recovery and reached > 0)
+  claim if result.recovery is some(recovery) {
+    rank(recovery.from_stage) == reached
+      and recovery.to_stage == :healthy
+      and recovery.at == now
+      and match event {
+        :deadline_check => false
+        :checkpoint(checkpoint) =>
+          recovery.cause == :checkpoint and recovery.sequence == checkpoint.sequence
+        :clear(operator_id) => recovery.cause == :clear and recovery.operator_id == operator_id
+      }
+  }
+
+  // Apart from an accepted checkpoint, only a stage change alters a task. It's then watched for as
+  // long as its last checkpoint allowed, unless it's been halted.
+  claim if not result.is_accepted {
+    if result.miss is none and result.recovery is none {
+      after == task
+    } else {
+      after.interval_seconds == task.interval_seconds
+        and if after.stage == :halt {
+          after.deadline is none
+        } else {
+          after.deadline == now + Duration.from_seconds(task.interval_seconds)
+        }
+    }
+  }
+
+  claim if task.is_valid() { after.is_valid() }
+
+  checked = step(task, :deadline_check, now)
+  if event is :deadline_check { return Handled { task: checked.task, miss: checked.change } }
+  stepped = step(checked.task, event, now)
+  Handled {
+    task: stepped.task,
+    miss: checked.change,
+    recovery: stepped.change,
+    is_accepted: event is :checkpoint(checkpoint) and checked.task.accepts(checkpoint),
+  }
+}
+
+// Returns the task as it is after one step, and the entry for its history if its stage changed.
+fn step(task: Task, event: Event, now: Moment) -> Outcome {
   spec after = result.task
   spec is_missed = event is :deadline_check and task.deadline is some(due) and due <= now
 
@@ -231,27 +307,50 @@ pub spec fn replay(history: [Change]) -> Int {
   if last.cause == :missed_deadline { replay(history[..history.size - 1]) + 1 } else { 0 }
 }
 
+spec fn with_entry(history: [Change], entry: Change?) -> [Change] {
+  if entry is some(change) { history + [change] } else { history }
+}
+
 // Replaying a task's history gives its stage: at the start, and after any event.
 pub proof fn history_replays(task: Task, history: [Change], event: Event, now: Moment) {
   require replay(history) == rank(task.stage)
 
   claim replay([]) == rank(Task {}.stage)
 
-  spec outcome = step(task, event, now)
-  claim if outcome.change is some(change) {
-    replay(history + [change]) == rank(outcome.task.stage)
-  } else {
-    replay(history) == rank(outcome.task.stage)
+  spec handled = handle(task, event, now)
+  claim replay(with_entry(with_entry(history, handled.miss), handled.recovery))
+    == rank(handled.task.stage)
+}
+
+// However late an event comes, and however many copies of the server there are, a task that has
+// reported, or been escalated or cleared, gets all the time that its last checkpoint allowed.
+pub proof fn never_rushed(task: Task, event: Event, now: Moment, next: Event, again: Moment) {
+  require now < Moment.from_seconds(253_402_300_800)  // the year 10000
+
+  spec first = handle(task, event, now).task
+  claim if first != task and again - now < Duration.from_seconds(first.interval_seconds) {
+    handle(first, next, again).miss is none
   }
 }
 
-// However late a check comes, and however many copies of the server make it, a task that has
-// reported, or been escalated or cleared, gets all the time that its last checkpoint allowed.
-pub proof fn never_rushed(task: Task, event: Event, now: Moment, again: Moment) {
-  require now < Moment.from_seconds(253_402_300_800)  // the year 10000
+// It makes no difference to a task or its history whether the job got there just before a request.
+pub proof fn job_may_come_first(task: Task, event: Event, now: Moment) {
+  require now < Moment.from_seconds(253_402_300_800)
 
-  spec first = step(task, event, now)
-  claim if first.task != task and again - now < Duration.from_seconds(first.task.interval_seconds) {
-    step(first.task, :deadline_check, again) == Outcome { task: first.task }
-  }
+  spec job = handle(task, :deadline_check, now)
+  spec request = handle(job.task, event, now)
+  claim request.miss is none and handle(task, event, now) == Handled { ..request, miss: job.miss }
+}
+
+// A checkpoint that's ignored does nothing that the job wouldn't have done.
+pub proof fn ignored_is_harmless(task: Task, checkpoint: Checkpoint, now: Moment) {
+  spec handled = handle(task, :checkpoint(checkpoint), now)
+  claim if not handled.is_accepted { handled == handle(task, :deadline_check, now) }
+}
+
+// Nothing that an operator or the job does can get a task that has finished restarted.
+pub proof fn finished_is_left_alone(task: Task, event: Event, now: Moment) {
+  require has_finished(task), event is not :checkpoint(_)
+
+  claim handle(task, event, now) == Handled { task, miss: none }
 }

@@ -62,3 +62,9 @@ test "a task that has finished is left alone until it reports again" {
   expect step(finished, :deadline_check, at(100_000_000)) == Outcome { task: finished }
   expect step(finished, report(7), at(200)).task.deadline == at(260)
 }
+
+test "a clear at the very moment of the last deadline records the halt, and then undoes it" {
+  handled = handle(after_misses(3), :clear("ann"), at(240))
+  expect handled.miss?.to_stage == :halt and handled.recovery?.from_stage == :halt
+  expect handled.task == Task { sequence: 5, interval_seconds: 60, deadline: at(300) }
+}

@@ -8,7 +8,7 @@ import server/jobs_sql
 import server/row
 import server/row_ids
 import server/tables
-import ./escalation { Change, Checkpoint, Event, Task }
+import ./escalation { Change, Checkpoint, Event, Handled, Task }
 
 // ## Reading
 
@@ -39,15 +39,14 @@ pub data Reported { id: Int, is_accepted: Bool, task: Task }
 
 // A task comes into being with its first checkpoint.
 pub fn report(edit tx: Tx, host: Str, name: Str, checkpoint: Checkpoint) -> Reported {
-  var locked = lock_or_add(edit tx, host, name)
-  is_accepted = locked.head.task.accepts(checkpoint)
-  handle(edit tx, edit locked, :checkpoint(checkpoint))
-  Reported { id: locked.id, is_accepted, task: locked.head.task }
+  locked = lock_or_add(edit tx, host, name)
+  handled = save(edit tx, locked, :checkpoint(checkpoint))
+  Reported { id: locked.id, is_accepted: handled.is_accepted, task: handled.task }
 }
 
 pub fn clear(edit tx: Tx, id: Int, operator_id: Str) {
-  var locked = lock(edit tx, id)
-  handle(edit tx, edit locked, :clear(operator_id))
+  locked = lock(edit tx, id)
+  _ = save(edit tx, locked, :clear(operator_id))
 }
 
 // Escalates each task whose deadline passes, until the server stops.
@@ -56,8 +55,8 @@ pub fn watch_deadlines() {
 }
 
 fn check_deadline(_: Text, edit tx: Tx, id: Str) {
-  var locked = lock(edit tx, id.to_int() else panic("a task's id is an integer"))
-  handle(edit tx, edit locked, :deadline_check)
+  locked = lock(edit tx, id.to_int() else panic("a task's id is an integer"))
+  _ = save(edit tx, locked, :deadline_check)
 }
 
 // ## Locking
@@ -86,45 +85,56 @@ fn lock_or_add(edit tx: Tx, host: Str, name: Str) -> Locked {
 
 // ## Saving
 
-fn handle(edit tx: Tx, edit locked: Locked, event: Event) {
-  // All copies of the server share the database's clock. It's read once the lock is held, so that a
-  // history's times are in order.
-  now = row.required(tx.one<Moment>("select clock_timestamp()"))
-
-  // A deadline has been missed even if a checkpoint or a clear gets here before the job does.
-  if event is not :deadline_check and locked.head.task.is_overdue(now) {
-    save(edit tx, edit locked, :deadline_check, now)
-  }
-
-  save(edit tx, edit locked, event, now)
+// A task with the end of its history: the latest entry, and the places for the next two. A history
+// has no limit, so loading all of it would make a troubled task slower at every checkpoint.
+data Recent {
+  head: Head = Head {},
+  latest: Change? = none,
+  first: Change? = none,
+  second: Change? = none,
 }
 
-// A task with the end of its history: the latest entry, and the place for the next. A history has
-// no limit, so loading all of it would make a troubled task slower at every checkpoint.
-data Recent { head: Head = Head {}, latest: Change? = none, next: Change? = none }
-
 fn Recent.is_consistent(self) -> Bool {
-  @next is none
+  @first is none
+    and @second is none
     and (@latest is none) == (@head.change_count == 0)
     and @head.task.stage == (@latest?.to_stage else :healthy)
 }
 
-fn Recent.record(edit self, event: Event, now: Moment) {
-  // What's saved is just what the rules give, and the entries that were there stay as they are.
-  spec outcome = escalation.step((old @head).task, event, now)
+fn Recent.record(edit self, event: Event, now: Moment) -> Handled {
+  // What's saved and what's returned are both just what the rules give. The new entries are in
+  // order with no gap, and those that were there stay as they are.
   claim succeeds == (old self).is_consistent()
   claim if succeeds {
-    @head.task == outcome.task
-      and @next == outcome.change
+    result == escalation.handle((old @head).task, event, now)
+      and @head.task == result.task
+      and listed(@first) + listed(@second) == listed(result.miss) + listed(result.recovery)
+      and (@first is not none or @second is none)
       and @latest == old @latest
-      and @head.change_count == (old @head).change_count + if @next is none { 0 } else { 1 }
+      and @head.change_count
+        == (old @head).change_count + listed(@first).size + listed(@second).size
+  }
+
+  // The history ends at the task's stage.
+  claim if succeeds {
+    @head.task.stage == ((@second else @first else @latest)?.to_stage else :healthy)
   }
 
   if not @is_consistent() { fail error.other("a task's stage doesn't match its history") }
-  escalation.Outcome { task, change } = escalation.step(@head.task, event, now)
-  @head.task = task
-  if change is not none { @head.change_count += 1 }
-  @next = change
+  handled = escalation.handle(@head.task, event, now)
+  @head.task = handled.task
+  if handled.miss is some(miss) { @add_entry(miss) }
+  if handled.recovery is some(recovery) { @add_entry(recovery) }
+  handled
+}
+
+fn Recent.add_entry(edit self, change: Change) {
+  if @first is none { @first = change } else { @second = change }
+  @head.change_count += 1
+}
+
+spec fn listed(entry: Change?) -> [Change] {
+  if entry is some(change) { [change] } else { [] }
 }
 
 fn head_table(edit head: Head, edit stored: db_group.Tables) {
@@ -136,23 +146,39 @@ fn change_table(edit change: Change?, edit stored: db_group.Tables) {
   stored.lock_by(["task_id"])
 }
 
-fn save(edit tx: Tx, edit locked: Locked, event: Event, now: Moment) {
+fn save(edit tx: Tx, locked: Locked, event: Event) -> Handled {
+  // All copies of the server share the database's clock. It's read once the lock is held, so that a
+  // history's times are in order.
+  now = row.required(tx.one<Moment>("select clock_timestamp()"))
   (id, count) = (locked.id, locked.head.change_count)
-  (_, saved) = db_group.update_several(
+
+  // Only a late request can add two entries, so no other event pays to read the second place.
+  is_late = event is not :deadline_check and locked.head.task.is_overdue(now)
+  (handled, saved) = db_group.update_several(
     edit tx,
     Recent {},
     (recent, groups) => {
       groups.add(db_group.key(["{id}"]), edit recent.head, head_table, head => head.task.is_valid())
       groups.add(db_group.key(["{id}", "{count}"]), edit recent.latest, change_table, _ => true)
-      groups.add(db_group.key(["{id}", "{count + 1}"]), edit recent.next, change_table, _ => true)
+      groups.add(db_group.key(["{id}", "{count + 1}"]), edit recent.first, change_table, _ => true)
+      if is_late {
+        groups.add(
+          db_group.key(["{id}", "{count + 2}"]),
+          edit recent.second,
+          change_table,
+          _ => true,
+        )
+      }
     },
     recent => recent.record(event, now),
   )
-  locked.head = saved.head
 
-  if saved.next is some(change) {
+  for entry in [saved.first, saved.second] {
+    change = entry else continue
     tx.log_after_commit(
       "task {id} ({locked.name} on {locked.host}) is now at {change.to_stage}: {change.cause}"
     )
   }
+
+  handled
 }

@@ -419,7 +419,10 @@ test "a late clear counts the miss, even if it gets there before the job" {
     move_clock(11s)
     expect stage_of(root, id) == "healthy"
 
+    since = checkpoint()
     cleared = clear(root, id)
+    expect since.was_logged("now at warn: missed_deadline")
+    expect since.was_logged("now at healthy: clear")
     expect history_of(root, id) == ["missed_deadline warn", "clear healthy"]
     history = root.get("/tasks/{id}/history")
     expect history.json_at("items.0.missed_deadline") == first.json_at("deadline")
