@@ -39,12 +39,28 @@ pub data Reported { id: Int, is_accepted: Bool, task: Task }
 
 // A task comes into being with its first checkpoint.
 pub fn report(edit tx: Tx, host: Str, name: Str, checkpoint: Checkpoint) -> Reported {
+  claim before save(_, locked, event) {
+    event == :checkpoint(checkpoint) and lock_or_add(host: host, name: name) returned locked
+  }
+
+  claim if succeeds {
+    save.calls.size == 1 and any save(_, locked, _) returned handled {
+      result == Reported { id: locked.id, is_accepted: handled.is_accepted, task: handled.task }
+    }
+  }
+
   locked = lock_or_add(edit tx, host, name)
   handled = save(edit tx, locked, :checkpoint(checkpoint))
   Reported { id: locked.id, is_accepted: handled.is_accepted, task: handled.task }
 }
 
 pub fn clear(edit tx: Tx, id: Int, operator_id: Str) {
+  claim before save(_, locked, event) {
+    event is :clear(by) and by == operator_id and lock(id: id) returned locked
+  }
+
+  claim if succeeds { save returned _ }
+
   locked = lock(edit tx, id)
   _ = save(edit tx, locked, :clear(operator_id))
 }
@@ -55,6 +71,9 @@ pub fn watch_deadlines() {
 }
 
 fn check_deadline(_: Text, edit tx: Tx, id: Str) {
+  claim before save(_, locked, event) { event is :deadline_check and lock returned locked }
+  claim if succeeds { save returned _ }
+
   locked = lock(edit tx, id.to_int() else panic("a task's id is an integer"))
   _ = save(edit tx, locked, :deadline_check)
 }
@@ -147,6 +166,12 @@ fn change_table(edit change: Change?, edit stored: db_group.Tables) {
 }
 
 fn save(edit tx: Tx, locked: Locked, event: Event) -> Handled {
+  claim before Recent.record(_, recorded, at) {
+    recorded == event and last Tx.one<Moment> returned some(at)
+  }
+
+  claim if succeeds { last Recent.record returned result }
+
   // All copies of the server share the database's clock. It's read once the lock is held, so that a
   // history's times are in order.
   now = row.required(tx.one<Moment>("select clock_timestamp()"))
@@ -170,7 +195,12 @@ fn save(edit tx: Tx, locked: Locked, event: Event) -> Handled {
         )
       }
     },
-    recent => recent.record(event, now),
+    recent => {
+      // The library stores what this leaves, and reads it back to check. The proofs stop there.
+      claim if succeeds { recent.head.task == result.task }
+
+      recent.record(event, now)
+    },
   )
 
   for entry in [saved.first, saved.second] {

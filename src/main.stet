@@ -27,6 +27,12 @@ import ./reports
 // added, it only changes in `ledger.save`.
 claim never uses Db.write except [ledger.save, ledger.lock_or_add, hosts.add_host]
 
+// Each kind of event has one way in, whose own claims say what it passes on.
+claim never uses ledger.save except [ledger.report, ledger.clear, ledger.check_deadline]
+claim never uses ledger.lock_or_add except [ledger.report]
+claim never uses ledger.report except [reports.report]
+claim never uses ledger.clear except [oversight.clear_task]
+
 fn add_routes(edit router: http.Router<Text>) {
   operators.add_routes(edit router)
   hosts.add_routes(edit router)

@@ -67,6 +67,9 @@ fn show_history(_: SignedIn<Text>, edit tx: Tx, id: Int, paging: Paging) -> Page
 }
 
 fn clear_task(operator: SignedIn<Text>, edit tx: Tx, id: Int) -> TaskView {
+  claim before ledger.clear(_, cleared, by) { cleared == id and by == operator.id }
+  claim if succeeds { ledger.clear returned _ }
+
   ledger.clear(edit tx, id, operator.id)
   row.required(tx.find<TaskView>(ledger.tasks(), id))
 }

@@ -35,6 +35,24 @@ data Receipt { accepted: Bool, task_id: Int, stage: Stage, sequence: Sequence?, 
 Receipt is Json { writes_null = true }
 
 fn report(caller: SignedIn<Text>, edit tx: Tx, sent: Report) -> Receipt {
+  claim before ledger.report(_, host, name, checkpoint) {
+    api_keys_sql.lock_device returned host
+      and name == sent.task
+      and checkpoint.sequence == sent.sequence
+      and checkpoint.due_in_seconds == sent.due_in_seconds
+      and (checkpoint.due_in_seconds is none) == sent.finished
+  }
+
+  claim if succeeds {
+    any ledger.report returned reported {
+      result.accepted == reported.is_accepted
+        and result.task_id == reported.id
+        and result.stage == reported.task.stage
+        and result.sequence == reported.task.sequence
+        and result.deadline == reported.task.deadline
+    }
+  }
+
   host = api_keys_sql.lock_device(edit tx, caller)
 
   // A deadline that's left out by mistake mustn't turn the watchdog off.
