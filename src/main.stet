@@ -34,6 +34,11 @@ claim never uses ledger.report except [reports.report]
 claim never uses ledger.clear except [oversight.clear_task]
 
 fn add_routes(edit router: http.Router<Text>) {
+  // A stranger can only log in or ask whether the server is up.
+  claim before http.Router.adds(_, route, _) {
+    route.entry is :credential | :staff or route.text is "POST /login" | "GET /healthz"
+  }
+
   operators.add_routes(edit router)
   hosts.add_routes(edit router)
   reports.add_routes(edit router)

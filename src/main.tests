@@ -2,12 +2,14 @@
 import json
 import sql
 import tasks
+import server/access_test { Customer }
 import server/db { Schema }
 import server/scenarios {
   Reply, TestClient, anonymous, as_user, becomes_true, checkpoint, count_writes_containing, kill,
   move_clock, set_peer, start, wait,
 }
 import server/test_db
+import server/two_worlds
 
 with scenarios
 
@@ -607,6 +609,51 @@ test "a host can't act as an operator, nor an operator as a host, nor a stranger
     for client in [root, anonymous(), forger] {
       expect report(client, "backup", 2).status() == 401 and client.get("/orders").status() == 401
     }
+  })
+}
+
+// A host with a task in trouble, and a spare key that's to be revoked.
+fn set_up_host(name: Str) -> Customer {
+  root = log_in("root")
+  host = new_host(root, name)
+  spare = add_key(root, name)
+  _ = finish(host, "import of {name}", 1)
+  _ = add_operator(root, name)
+  expect change_password(log_in(name), password_of(name), "a better one").status() == 200
+  id = report(host, "backup of {name}", 1, 7_200).int_at("task_id")
+  move_clock(2h)
+  expect becomes_true(3s, () => stage_of(root, id) == "warn")
+  revoke = root.new_request("DELETE", "/hosts/{name}/keys/{spare.text_at("id")}", "")
+  Customer {
+    people: [host],
+    staff: [root],
+    staff_only: ["/tasks/*", "/hosts/*", "/operators/*", "/password", "/logout"],
+    leavers: [(with_key("spare of {name}", spare), revoke)],
+  }
+}
+
+// This finds the routes for itself, so it covers those that are added later.
+test "no route lets a host reach another's tasks" {
+  set_time_limit(5m)
+  access_test.run(with_server, set_up_host, read_rows: test_db.rows)
+}
+
+// Each world has one task, since a task's id does show how many came before it (NOTES.md).
+test "a host can't tell what another's task is called, or how it's doing" {
+  set_time_limit(5m)
+  two_worlds.run(with_server, worlds => {
+    root = log_in("root")
+    (web, mail) = (new_host(root, "web"), new_host(root, "mail"))
+    _ = worlds.secretly_either(
+      owner: web,
+      outsiders: [mail, anonymous()],
+      () => report(web, "backup", 9, 1),
+      () => report(web, "payroll", 2, 7_200),
+    )
+    wait(3s)
+    _ = report(mail, "backup", 5, 1)
+    wait(6s)
+    worlds.also_get(["/orders?limit=1", "/orders?host=web"])
   })
 }
 
