@@ -106,5 +106,17 @@ pub Migrations is db.Schema {
         new.change_count >= old.change_count and coalesce(new.sequence, -1) >= coalesce(old.sequence, -1)
         """,
     ),
+
+    // These keep a task watched. Its deadline only moves with a checkpoint or a stage change.
+    db_rules.on_update(
+      "deadline_moves_for_a_reason",
+      "task",
+      """
+        new.sequence is distinct from old.sequence or case
+          when new.change_count = old.change_count then new.deadline is not distinct from old.deadline
+          else (new.deadline is null) = (new.stage = 'halt') end
+        """,
+    ),
+    db_rules.on_delete("task_is_kept", "task", "false"),
   ]
 }

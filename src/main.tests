@@ -705,6 +705,36 @@ test "the database refuses a write that would make a history untrue" {
   })
 }
 
+test "the database refuses a write that would end a watch, or begin one for a finished task" {
+  with_server(() => {
+    web = new_host(log_in("root"), "web")
+    _ = (report(web, "backup", 5, 600), finish(web, "done", 5))
+
+    expect not is_saved(["update task set deadline = null where id = 1"])
+    expect not is_saved(["update task set deadline = deadline + interval '1 year' where id = 1"])
+    expect not is_saved(["update task set deadline = now() where id = 2"])
+    expect not is_saved(["delete from task where id = 1"])
+
+    expect is_saved(["update task set deadline = null, sequence = 6 where id = 1"])
+    expect is_saved(["update task set deadline = now() + interval '1 hour', sequence = 7"])
+
+    // A clear has to leave a deadline.
+    expect is_saved([
+      "update task set stage = 'warn', change_count = 1 where id = 1",
+      add_miss(1, "healthy", "warn"),
+    ])
+    add_clear: Sql = """
+      insert into stage_change (task_id, number, from_stage, to_stage, cause, at, operator_id)
+      select 1, 2, 'warn', 'healthy', 'clear', now(), id from st_member
+      """
+    expect not is_saved([
+      "update task set stage = 'healthy', change_count = 2, deadline = null where id = 1",
+      add_clear,
+    ])
+    expect is_saved(["update task set stage = 'healthy', change_count = 2 where id = 1", add_clear])
+  })
+}
+
 // ## Races and faults
 
 test "checkpoints that arrive together make one task, which keeps the newest" {
