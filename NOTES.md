@@ -23,11 +23,13 @@
 - A warning is a line in the server's log, the stage in the operators' list, and an entry in the host's orders. Nobody is paged or mailed.
 - A task is known by its host and its exact name, of 1 to 200 printable characters. One that moves to another host is a new task, so finish the old one.
 - A sequence number is from 0 to 2^63 - 1, and nothing ever lowers a task's. A later run under the same name has to go on from a higher one, even if the last run finished.
-- An ignored checkpoint gets 200 with `"accepted": false`.
-- A clear gives the task a new deadline, as far off as its last checkpoint allowed. Clearing a healthy task changes nothing.
+- An ignored checkpoint gets 200 with `"accepted": false`. If it comes after the deadline, the miss still counts, and the reply shows the new stage.
+- A clear gives the task a new deadline, as far off as its last checkpoint allowed. Clearing a task that's healthy and on time, or that has finished, changes nothing.
 - A task's first checkpoint, and any that leaves its stage as it was, isn't in its history.
+- A task whose stage doesn't match its history, as after a bad restore, stays as it is until someone mends its row. Its checkpoints and clears get 500, and its failed checks are logged and tried again. Other tasks go on as usual.
+- Tasks' ids come from one counter, so a host can tell roughly how many tasks the other hosts have.
 - Tasks, histories, hosts and accounts are never deleted.
 - A host's name has up to 253 of a-z, 0-9, `.`, `-` and `_`, and begins with a letter or a digit.
 - Any operator may see and clear any task, and manage any host's keys.
-- A host may have several keys, so that one can be replaced with no gap. A key works until it's revoked, even if the operator who made it is disabled.
-- An operator's session lasts 24 hours. Admins only come from the settings, and one can't disable another.
+- A host may have several keys, so that one can be replaced with no gap. A key works until it's revoked, even if the operator who made it is disabled or changes their password.
+- An operator's session lasts 24 hours. Admins only come from the settings, and one can't disable another, or themselves.
