@@ -868,6 +868,45 @@ test "the other tasks are still watched while some tasks' checks keep failing" {
   })
 }
 
+// ## Rows that someone else holds
+
+// Leaves a transaction open for as long as `scene` runs, as someone in psql might.
+fn while_holding(statement: Sql, scene: fn()) {
+  var database = test_db.of_scene()
+  database.idle_transaction_timeout = none
+  with db.Pool = db.new_pool(), db.Db = database {
+    db.transaction_no_retry(tx => {
+      _ = tx.execute_and_count(db.unchecked(statement))
+      scene()
+      tx.rollback()
+    })
+  }
+}
+
+test "a task that reports on time is left alone while checkpoints pile up for a locked one" {
+  with_server(() => {
+    root = log_in("root")
+    (web, mail) = (new_host(root, "web"), new_host(root, "mail"))
+    _ = report(web, "held", 0, 600)
+    id = report(mail, "steady", 0, 3).int_at("task_id")
+    while_holding("update task set sequence = sequence where name = 'held'", () => {
+      _ = tasks.all(
+        () => tasks.map_index(20, i => report(web, "held", i + 1, 600)),
+        () => {
+          for sequence in 1..=5 {
+            wait(1s)
+            expect is_accepted(report(mail, "steady", sequence, 3))
+          }
+
+          finish(mail, "steady", 6)
+        },
+      )
+    })
+
+    expect history_of(root, id).is_empty()
+  })
+}
+
 // ## The server against a plain model
 // The model is written from SPEC.md and NOTES.md, and shares nothing with the server. It counts
 // time in half hours. The clock moves by hours and deadlines fall between those, so the seconds
