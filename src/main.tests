@@ -432,6 +432,29 @@ test "a late clear counts the miss, even if it gets there before the job" {
   })
 }
 
+test "an idempotency key is for one operator's clear of one task, and repeats its reply" {
+  with_server(() => {
+    root = log_in("root")
+    _ = add_operator(root, "ann")
+    web = new_host(root, "web")
+    ids = ["backup", "index"].map(name => report(web, name, 1).int_at("task_id"))
+    expect becomes_true(12s, () => ids.all(id => stage_of(root, id) == "warn"))
+
+    keyed = root.with_header("idempotency-key", "once")
+    expect clear(keyed, 99).status() == 404
+    (first, twin) = tasks.all(() => clear(keyed, ids[0]), () => clear(keyed, ids[0]))
+    _ = report(web, "backup", 2, 600)
+    expect first.status() == 200 and twin.body == first.body
+    expect clear(keyed, ids[0]).body == first.body
+
+    reused = clear(keyed, ids[1])
+    expect reused.status() == 409 and reused.text_at("code") == "key_reused"
+    expect stage_of(root, ids[1]) == "warn"
+    expect clear(log_in("ann").with_header("idempotency-key", "once"), ids[1]).text_at("stage")
+      == "healthy"
+  })
+}
+
 test "a clear that's sent again under its idempotency key doesn't undo a later escalation" {
   with_server(() => {
     root = log_in("root")
@@ -904,6 +927,71 @@ test "a task that reports on time is left alone while checkpoints pile up for a 
     })
 
     expect history_of(root, id).is_empty()
+  })
+}
+
+type Hold = share_locked | locked | edited
+
+table holding(hold: Hold) -> Sql {
+  :share_locked => "select id from task where name like 'held %' for share"
+  :locked       => "select id from task where name like 'held %' for update"
+  :edited       => "update task set sequence = sequence where name like 'held %'"
+}
+
+// The held tasks were the first, so their names have their ids.
+fn ask_for_held(root: TestClient, web: TestClient, is_clear: Bool, id: Int) -> Reply {
+  if is_clear { clear(root, id) } else { report(web, "held {id}", 1, 600) }
+}
+
+// This tries each route that changes a task, with more requests than the server has connections.
+test "a held task holds up only its own requests, which get 503 and can be sent again" {
+  set_time_limit(2m)
+  (hold, is_clear, count) = (each(Hold.all), each(false, true), each(1, 30))
+  with_server(() => {
+    root = log_in("root")
+    hosts = [new_host(root, "web"), new_host(root, "mail")]
+    for id in 1..=count { _ = report(hosts[0], "held {id}", 0, 600) }
+    steady = hosts.map(host => report(host, "steady", 0, 3).int_at("task_id"))
+    silent = report(hosts[0], "silent", 0, 1).int_at("task_id")
+    while_holding(holding(hold), () => {
+      (refused, _) = tasks.all(
+        () => tasks.map_index(30, i => ask_for_held(root, hosts[0], is_clear, i % count + 1)),
+        () => {
+          for sequence in 1..=7 {
+            wait(1s)
+            for host in hosts { expect is_accepted(report(host, "steady", sequence, 3)) }
+          }
+
+          for host in hosts { _ = finish(host, "steady", 8) }
+          expect history_of(root, silent) == every_miss
+        },
+      )
+      expect refused.all(reply => reply.status() == 503)
+    })
+
+    for id in steady { expect history_of(root, id).is_empty() }
+    again = ask_for_held(root, hosts[0], is_clear, 1)
+    expect again.status() == 200 and (is_clear or is_accepted(again))
+  })
+}
+
+test "a request waits for a task that's only held for a moment" {
+  (is_clear, moment) = (each(false, true), each(100ms, 3s))
+  with_server(() => {
+    root = log_in("root")
+    web = new_host(root, "web")
+    _ = report(web, "held 1", 0, 600)
+    started = checkpoint().since
+    (_, reply) = tasks.all(
+      () => while_holding(holding(:edited), () => wait(moment + 100ms)),
+      () => {
+        wait(100ms)
+        reply = ask_for_held(root, web, is_clear, 1)
+        expect checkpoint().since - started >= moment.ms() + 100
+        reply
+      },
+    )
+    expect reply.status() == 200 and (is_clear or is_accepted(reply))
   })
 }
 

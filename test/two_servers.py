@@ -2,11 +2,12 @@
 """Runs two copies of the built server on one database, and kills one while tasks are escalating.
 
 Every history then has to replay to its task's stage. Last, psql holds one task's row, which mustn't
-stop the others being watched.
+stop the others being watched or reporting.
 """
 import http.client
 import json
 import os
+import selectors
 import subprocess
 import threading
 import time
@@ -90,7 +91,25 @@ def check_history(task, history):
     assert task["stage"] == STAGES[stage], (task, history)
 
 
-def check_held_row(root, add_task):
+def check_pile_up(key, report_another):
+    """Sends more checkpoints for the held task than the server runs requests at once."""
+    body = json.dumps({"task": "held", "sequence": 2, "due_in_seconds": 600})
+    headers = {"content-type": "application/json", "authorization": f"Bearer {key}"}
+    waiting = [http.client.HTTPConnection("127.0.0.1", PORTS[0], timeout=60) for _ in range(700)]
+    with selectors.DefaultSelector() as answered:
+        for connection in waiting:
+            connection.connect()
+            answered.register(connection.sock, selectors.EVENT_READ)
+        for connection in waiting:
+            connection.request("POST", "/checkpoints", body, headers)
+        report_another()
+        assert not answered.select(0), "another task's checkpoint waited for the held task's"
+    for connection in waiting:
+        assert connection.getresponse().status == 503
+        connection.close()
+
+
+def check_held_row(root, key, add_task):
     def stage(task_id):
         return call(PORTS[0], "GET", f"/tasks/{task_id}", root)["stage"]
 
@@ -101,6 +120,7 @@ def check_held_row(root, add_task):
         held_at = psql.stdout.readline().strip()
         assert held_at in STAGES[:-1], held_at
         free = add_task("free", 2)
+        check_pile_up(key, lambda: add_task("prompt", 600))
         wait_until("another task is halted beside the held one", lambda: stage(free) == "halt", 25)
         assert stage(held) == held_at
     wait_until("the held task moves on", lambda: stage(held) != held_at)
@@ -153,7 +173,7 @@ def run(servers, pool):
     for task, history in zip(tasks, histories):
         check_history(task, history)
 
-    check_held_row(root, lambda task, seconds: report(PORTS[0], task, 1, seconds)["task_id"])
+    check_held_row(root, key, lambda task, seconds: report(PORTS[0], task, 1, seconds)["task_id"])
 
     servers[0].terminate()
     assert servers[0].wait(30) == 0
