@@ -1,10 +1,13 @@
 // Tasks and their histories, as they're stored. Every change to them is made here, with the task's
 // row locked.
+import backoff
 import error
 import sql { Row }
 import server/db { Tx }
 import server/db_group
+import server/http
 import server/jobs_sql
+import server/marks
 import server/row
 import server/row_ids
 import server/tables
@@ -34,6 +37,7 @@ pub fn history_of(id: Int) -> sql.Rows<Changes> {
 }
 
 // ## What can happen to a task
+// A request calls these inside `when_free`.
 
 pub data Reported { id: Int, is_accepted: Bool, task: Task }
 
@@ -86,20 +90,47 @@ data Head is Row { task: Task = Task {}, change_count: Size = 0 }
 // A task whose row this transaction has locked.
 data Locked is Row { id: Int, host: Text, name: Text, head: Head }
 
+// Runs `change` in a transaction. If it finds its task locked, this tries again for about five
+// seconds, and then fails with 503.
+pub fn when_free<R>(change: marks.Change<Tx, R>) -> R {
+  backoff.retry(
+    () => db.transaction(change),
+    should_retry: e => e.code == "task_busy",
+    max_attempts: 18,
+    first_delay: 10ms,
+    max_delay: 500ms,
+  )
+}
+
+// For the routes that call it. With a time limit of their own, their requests don't take up the
+// server's 512 ordinary slots while they wait.
+pub const may_wait: http.Options = http.Options { time_limit: 30s }
+
+fn task_busy() -> error.Error {
+  error.unavailable("a task's row is locked", code: "task_busy")
+}
+
+// Returns none if there's no such task. It never waits for the lock, since that would keep one of
+// the server's few connections, and other tasks' checkpoints would queue until they were late.
+fn try_lock(edit tx: Tx, task: sql.Writable<Tasks, sql.Everyone>) -> Locked? {
+  if tx.one<Locked>("select * from {task} for update skip locked") is some(locked) { return locked }
+  if tx.one<Int>("select id from {task}") is not none { fail task_busy() }
+  none
+}
+
 fn lock(edit tx: Tx, id: Int) -> Locked {
-  error.found(tx.find_for_update<Locked>(Tasks.rows(), id))
+  error.found(try_lock(edit tx, Tasks.rows().where("id = {id}")))
 }
 
 fn lock_or_add(edit tx: Tx, host: Str, name: Str) -> Locked {
-  by_name: sql.Statement<Locked> =
-    "select * from {Tasks.rows()} where host = {host} and name = {name} for update"
-  if tx.one<Locked>(by_name) is some(locked) { return locked }
+  by_name = Tasks.rows().where("host = {host} and name = {name}")
+  if try_lock(edit tx, by_name) is some(locked) { return locked }
 
   // If another request is adding the same task, this waits for it.
   tx.execute(
     "insert into {Tasks.rows()} (host, name) values ({host}, {name}) on conflict (host, name) do nothing"
   )
-  row.required(tx.one<Locked>(by_name))
+  row.required(try_lock(edit tx, by_name))
 }
 
 // ## Saving

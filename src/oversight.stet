@@ -3,9 +3,10 @@ import error
 import json { Json }
 import sql { Row }
 import server/db { Page, Tx }
-import server/http { SignedIn }
+import server/http { Request, SignedIn }
 import server/members_sql
 import server/owned
+import server/repeats
 import server/row
 import server/row_ids { Id }
 import server/verbs { Verbs }
@@ -17,7 +18,7 @@ pub fn add_routes(edit router: http.Router<Text>) {
   router.read("GET /tasks", list_tasks)
   router.read("GET /tasks/:id", show_task)
   router.query("GET /tasks/:id/history", show_history)
-  router.change("POST /tasks/:id/clear", clear_task)
+  router.with(ledger.may_wait, group => group.write("POST /tasks/:id/clear", clear_once))
 }
 
 type Paging = owned.Wanted<100>
@@ -64,6 +65,18 @@ fn show_history(_: SignedIn<Text>, edit tx: Tx, id: Int, paging: Paging) -> Page
     left join {members_sql.member_names()} member on member.id = stage_change.operator_id
     """
   tx.page<ChangeView>(changes, "number", paging.page())
+}
+
+// A `change` route would see to the idempotency key, but it can't wait outside its transaction.
+fn clear_once(operator: SignedIn<Text>, request: Request, id: Int) -> TaskView {
+  claim before clear_task(by, _, cleared) { by.id == operator.id and cleared == id }
+
+  key = request.header("idempotency-key").map(text => repeats.key(request, operator.id, text, id))
+  match ledger.when_free(tx => tx.once(key, same => clear_task(operator, edit same, id))) {
+    :first(task) | :repeat(task) => task
+    :different => fail error.conflict("That key was for another request.", code: "key_reused")
+    :running => fail repeats.still_running()
+  }
 }
 
 fn clear_task(operator: SignedIn<Text>, edit tx: Tx, id: Int) -> TaskView {

@@ -14,7 +14,7 @@ pub fn add_routes(edit router: http.Router<Text>) {
   // These take only a host's key, and no other route takes one.
   router.with(http.Options { caller_kinds: ["device"] }, group => {
     // The sequence number already makes a retry harmless.
-    group.change("POST /checkpoints", report, key: :ignored)
+    group.with(ledger.may_wait, slow => slow.write("POST /checkpoints", report_when_free))
     group.read("GET /orders", list_orders)
   })
 }
@@ -33,6 +33,13 @@ data Report is Json {
 // The task as it now is, so that a host whose checkpoint was ignored can see what number to beat.
 data Receipt { accepted: Bool, task_id: Int, stage: Stage, sequence: Sequence?, deadline: Moment? }
 Receipt is Json { writes_null = true }
+
+fn report_when_free(caller: SignedIn<Text>, sent: Report) -> Receipt {
+  claim before report(by, _, passed) { by.id == caller.id and passed == sent }
+  claim if succeeds { last report returned result }
+
+  ledger.when_free(tx => report(caller, edit tx, sent))
+}
 
 fn report(caller: SignedIn<Text>, edit tx: Tx, sent: Report) -> Receipt {
   claim before ledger.report(_, host, name, checkpoint) {
