@@ -891,6 +891,33 @@ test "the other tasks are still watched while some tasks' checks keep failing" {
   })
 }
 
+// ## One host's backlog
+
+// Adds 600 silent tasks, whose deadlines are `gap` apart from `first` on.
+fn add_backlog(host: Str, first: Moment, gap: Duration, interval_seconds: Int) {
+  expect is_saved([
+    """
+      insert into task (host, name, sequence, interval_seconds, deadline)
+      select {host}, 'silent ' || n, 1, {interval_seconds}, {first}::timestamptz + n * {gap}::interval
+      from generate_series(1, 600) n
+      """,
+  ])
+
+  // Otherwise a check would take none of the test's time.
+  set_peer("sql", :slow(20ms))
+}
+
+test "a task is warned on time while another host's deadlines pass faster than they're checked" {
+  set_time_limit(2m)
+  with_server(() => {
+    root = log_in("root")
+    (_, mail) = (new_host(root, "web"), new_host(root, "mail"))
+    first = report(mail, "backup", 1, 6)
+    add_backlog("web", time_at(first, "deadline") - 5s, 10ms, 1)
+    expect becomes_true(8s, () => stage_of(root, first.int_at("task_id")) == "warn")
+  })
+}
+
 // ## Rows that someone else holds
 
 // Leaves a transaction open for as long as `scene` runs, as someone in psql might.
