@@ -918,6 +918,30 @@ test "a task is warned on time while another host's deadlines pass faster than t
   })
 }
 
+// The backlog begins before the task's deadline or with it, and comes all at once or steadily.
+test "a task's stages come on time, whatever the shape of another host's backlog" {
+  set_time_limit(5m)
+  (lead, gap, interval_seconds) =
+    each((5s, 0ms, 1), (3s, 10ms, 1), (5s, 10ms, 600), (100ms, 0ms, 600), (100ms, 1ms, 1))
+  with_server(() => {
+    root = log_in("root")
+    (_, mail) = (new_host(root, "web"), new_host(root, "mail"))
+    first = report(mail, "backup", 1, 6)
+    id = first.int_at("task_id")
+    add_backlog("web", time_at(first, "deadline") - lead, gap, interval_seconds)
+    expect becomes_true(30s, () => stage_of(root, id) == "restart")
+
+    history = root.get("/tasks/{id}/history")
+    for i in 0..2 {
+      expect time_at(history, "items.{i}.at") - time_at(history, "items.{i}.missed_deadline") < 2s
+    }
+
+    // The backlog gets its turns too.
+    set_peer("sql", :ok)
+    expect becomes_true(20s, () => count_tasks_at("healthy") == 0)
+  })
+}
+
 // ## Rows that someone else holds
 
 // Leaves a transaction open for as long as `scene` runs, as someone in psql might.
@@ -977,7 +1001,9 @@ test "a held task holds up only its own requests, which get 503 and can be sent 
   with_server(() => {
     root = log_in("root")
     hosts = [new_host(root, "web"), new_host(root, "mail")]
-    for id in 1..=count { _ = report(hosts[0], "held {id}", 0, 600) }
+
+    // Their deadlines pass while they're held, so the jobs meet the locks too.
+    for id in 1..=count { _ = report(hosts[0], "held {id}", 0, 2) }
     steady = hosts.map(host => report(host, "steady", 0, 3).int_at("task_id"))
     silent = report(hosts[0], "silent", 0, 1).int_at("task_id")
     while_holding(holding(hold), () => {
