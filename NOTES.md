@@ -20,6 +20,7 @@
 - A deadline is given in seconds, from 1 to 31,622,400 (366 days), and counts from when the database takes the checkpoint. Hosts' clocks don't matter.
 - A checkpoint or a clear that comes after the deadline is too late, even if the service hadn't noticed yet. The history shows the miss, and then the recovery.
 - Deadlines go on passing while the service or its database is down, but one such outage of any length costs a task at most one stage. If the service is up and a host can't reach it, that host's tasks go through every stage.
+- A missed deadline is usually acted on within a second. If they pass faster than the server can check them, hosts take turns, so a backlog on one mostly delays its own tasks. Turns can stop while someone holds overdue tasks' rows.
 - A warning is a line in the server's log, the stage in the operators' list, and an entry in the host's orders. Nobody is paged or mailed.
 - A task is known by its host and its exact name, of 1 to 200 printable characters. One that moves to another host is a new task, so finish the old one.
 - A sequence number is from 0 to 2^63 - 1, and nothing ever lowers a task's. A later run under the same name has to go on from a higher one, even if the last run finished.

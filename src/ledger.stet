@@ -3,11 +3,14 @@
 import backoff
 import error
 import sql { Row }
+import server/auth
 import server/db { Tx }
 import server/db_group
 import server/http
+import server/jobs
 import server/jobs_sql
 import server/marks
+import server/owned
 import server/row
 import server/row_ids
 import server/tables
@@ -69,17 +72,57 @@ pub fn clear(edit tx: Tx, id: Int, operator_id: Str) {
   _ = save(edit tx, locked, :clear(operator_id))
 }
 
+// ## Watching deadlines
+
 // Escalates each task whose deadline passes, until the server stops.
 pub fn watch_deadlines() {
-  jobs_sql.times(Tasks.whole(), "deadline", key: "id").when_due(check_deadline)
+  deadlines = jobs_sql.times(Tasks.whole(), "deadline", key: "id")
+  deadlines.when_due((_: Text, edit tx: Tx, id: Str) => {
+    check_deadline(edit tx, id.to_int() else panic("a task's id is an integer"))
+  })
 }
 
-fn check_deadline(_: Text, edit tx: Tx, id: Str) {
-  claim before save(_, locked, event) { event is :deadline_check and lock returned locked }
+fn check_deadline(edit tx: Tx, id: Int) {
+  claim before save(_, locked, event) { event is :deadline_check and lock(id: id) returned locked }
   claim if succeeds { save returned _ }
 
-  locked = lock(edit tx, id.to_int() else panic("a task's id is an integer"))
+  locked = lock(edit tx, id)
   _ = save(edit tx, locked, :deadline_check)
+}
+
+// For the job below, a task's owner is its host.
+type HostKind {}
+HostKind is auth.TenantKind { name = "host" }
+type Host = owned.TenantOf<HostKind>
+
+type TasksByHost {}
+
+TasksByHost is tables.OfSecondOwner {
+  Table = Tasks
+  Owner = HostKind
+  owner_column = "host"
+}
+
+// Checks the deadlines that `watch_deadlines` is late for. Here hosts take turns, so one with
+// thousands of silent tasks doesn't delay the others. This job can't replace that one, since it
+// waits for a locked row. That's also why it only gets a few connections.
+pub fn catch_up_by_host() {
+  jobs_sql.run_due_as_owner(
+    "late_deadlines",
+    () => TasksByHost.whole(Tasks.whole()).due_when("deadline < now() - interval '0.5 seconds'"),
+    "deadline",
+    once_per: "id",
+    check_late_deadline,
+    (_: Host, _: jobs.Job<()>) => {},
+    (_: Host, edit _tx: Tx, _: Locked?, _: ()) => {},
+    jobs.Options { max_concurrent: 3, max_concurrent_per_owner: 2 },
+  )
+}
+
+// Returns none to say that there's no call to make, so the job's other two steps never run.
+fn check_late_deadline(_: Host, edit tx: Tx, task: Locked, _was_cut_short: Bool) -> ()? {
+  check_deadline(edit tx, task.id)
+  none
 }
 
 // ## Locking

@@ -44,6 +44,7 @@ fn add_routes(edit router: http.Router<Text>) {
   reports.add_routes(edit router)
   oversight.add_routes(edit router)
   router.background(ledger.watch_deadlines)
+  router.background(ledger.catch_up_by_host)
   router.health("/healthz", () => true)
 }
 
