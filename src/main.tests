@@ -891,6 +891,22 @@ test "the other tasks are still watched while some tasks' checks keep failing" {
   })
 }
 
+test "the log says which task is stuck" {
+  with_server(() => {
+    web = new_host(log_in("root"), "web")
+    _ = (report(web, "steady", 1, 600), report(web, "broken", 1, 5))
+    force("update task set stage = 'warn' where id = 2")
+
+    by_checkpoint = checkpoint()
+    expect report(web, "broken", 2).status() == 500
+    expect by_checkpoint.was_logged("task 2's stage doesn't match its history")
+
+    by_job = checkpoint()
+    wait(6s)
+    expect by_job.was_logged("task 2's stage doesn't match its history")
+  })
+}
+
 // ## One host's backlog
 
 // Adds 600 silent tasks, whose deadlines are `gap` apart from `first` on.
