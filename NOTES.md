@@ -27,7 +27,7 @@
 - An ignored checkpoint gets 200 with `"accepted": false`. If it comes after the deadline, the miss still counts, and the reply shows the new stage.
 - A clear gives the task a new deadline, as far off as its last checkpoint allowed. Clearing a task that's healthy and on time, or that has finished, changes nothing.
 - A task's first checkpoint, and any that leaves its stage as it was, isn't in its history.
-- A task whose stage doesn't match its history, as after a bad restore, stays as it is until someone mends its row. Its checkpoints and clears get 500, and its failed checks are logged and tried again. Other tasks go on as usual.
+- A task whose stage doesn't match its history, as after a bad restore, stays as it is until someone mends its row. Its checkpoints and clears get 500, and its failed checks are logged with its id and tried again. Other tasks go on as usual.
 - While someone holds a task's row, as in psql, that task isn't escalated, and its checkpoints and clears get 503 `task_busy` after about five seconds. Other tasks go on as usual. A lock on a whole table is an outage, and one on a key's row, or an insert that's left uncommitted, can cause one.
 - Tasks' ids come from one counter, so a host can tell roughly how many tasks the other hosts have.
 - Tasks, histories, hosts and accounts are never deleted.

@@ -181,6 +181,7 @@ fn lock_or_add(edit tx: Tx, host: Str, name: Str) -> Locked {
 // A task with the end of its history: the latest entry, and the places for the next two. A history
 // has no limit, so loading all of it would make a troubled task slower at every checkpoint.
 data Recent {
+  id: Int,
   head: Head = Head {},
   latest: Change? = none,
   first: Change? = none,
@@ -213,7 +214,10 @@ fn Recent.record(edit self, event: Event, now: Moment) -> Handled {
     @head.task.stage == ((@second else @first else @latest)?.to_stage else :healthy)
   }
 
-  if not @is_consistent() { fail error.other("a task's stage doesn't match its history") }
+  if not @is_consistent() {
+    fail error.other("task {@id}'s stage doesn't match its history")
+  }
+
   handled = escalation.handle(@head.task, event, now)
   @head.task = handled.task
   if handled.miss is some(miss) { @add_entry(miss) }
@@ -255,7 +259,7 @@ fn save(edit tx: Tx, locked: Locked, event: Event) -> Handled {
   is_late = event is not :deadline_check and locked.head.task.is_overdue(now)
   (handled, saved) = db_group.update_several(
     edit tx,
-    Recent {},
+    Recent { id },
     (recent, groups) => {
       groups.add(db_group.key(["{id}"]), edit recent.head, head_table, head => head.task.is_valid())
       groups.add(db_group.key(["{id}", "{count}"]), edit recent.latest, change_table, _ => true)

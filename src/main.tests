@@ -880,7 +880,7 @@ test "the other tasks are still watched while some tasks' checks keep failing" {
     }
 
     expect history_of(root, id) == every_miss
-    expect since.was_logged("a task's stage doesn't match its history")
+    expect since.was_logged("'s stage doesn't match its history")
     expect report(web, "broken 1", 2).status() == 500 and clear(root, 1).status() == 500
     expect count_tasks_at("warn") == broken and history_of(root, 1).is_empty()
 
