@@ -640,6 +640,8 @@ fn set_up_host(name: Str) -> Customer {
   root = log_in("root")
   host = new_host(root, name)
   spare = add_key(root, name)
+  running = json.object().put("task", "import of {name}").put("sequence", 0).put("finished", false)
+  expect is_accepted(host.post("/checkpoints", running.put("due_in_seconds", 600).finish()))
   _ = finish(host, "import of {name}", 1)
   _ = add_operator(root, name)
   expect change_password(log_in(name), password_of(name), "a better one").status() == 200
