@@ -1,9 +1,13 @@
 # Notes
 
 ## Open questions about the spec
-- **Is a checkpoint with the same sequence number as the last one accepted?** The spec only says that an older one is ignored. Here a repeat is ignored too, since otherwise a late retry could make a dead task look healthy. So a restarted task has to go on from a higher number.
+- **Should an operator be able to reset a task's sequence number?** Here nothing lowers it. So one checkpoint with a huge number, from a bug or a stolen key, gets all of that task's real ones ignored, even after the key is revoked. If it also said that the task had finished, the task shows as healthy and isn't watched. A clear doesn't help, and the only way out is a new name.
+- **Should disabling an operator revoke the hosts' keys that they made?** Here it doesn't, since those hosts' tasks would all be halted. So someone who has left can still report as a host, and do the above, until that key is replaced. A host's list of keys shows each one's `creator`.
+- **How is an admin shut out?** Here no admin can disable another, so one who has left, or whose password is stolen, can't be removed through the API. Either admins could disable each other, or the settings could name one to disable.
+- **Is a checkpoint with the same sequence number as the last one accepted?** The spec only says that an older one is ignored. Here a repeat is ignored too, since otherwise a late retry could make a dead task look healthy. So a restarted task has to go on from a higher number, and one that counts from 1 again may be halted while it's still reporting.
 - **When is the next deadline after a missed one?** No report names it. Here each stage lasts as long as the last checkpoint allowed, counted from the escalation. A task that takes longer than that to restart will be isolated and halted, so it should name a later deadline.
-- **How does the service restart, isolate or halt a task?** It calls nobody. Each host asks for its orders and carries them out, and only the host knows who a task's peers are. A host that's down or doesn't ask does none of it, though its tasks still go through the stages.
+- **How does the service restart, isolate or halt a task?** It calls nobody. Each host asks for its orders and carries them out, and only the host knows who a task's peers are. A host that's down or doesn't ask does none of it, though its tasks still go through the stages. One that asks too seldom only sees the latest stage, so it may halt a task that it never restarted or isolated.
+- **How is a dead task retired?** Only its host can say that it has finished. Otherwise it stays in the lists as halted, and a clear starts it through the stages again, including the restart.
 - **Does a checkpoint bring back a halted task?** Here it does, as from any other stage.
 - **How does a batch task end?** The spec has every report name a deadline, so a task that had finished would be restarted. Here its last checkpoint says that it has finished, and it then has no deadline.
 
@@ -30,7 +34,8 @@
 - A task whose stage doesn't match its history, as after a bad restore, stays as it is until someone mends its row. Its checkpoints and clears get 500, and its failed checks are logged with its id and tried again. Other tasks go on as usual.
 - While someone holds a task's row, as in psql, that task isn't escalated, and its checkpoints and clears get 503 `task_busy` after about five seconds. Other tasks go on as usual. A lock on a whole table is an outage, and one on a key's row, or an insert that's left uncommitted, can cause one.
 - Tasks' ids come from one counter, so a host can tell roughly how many tasks the other hosts have.
-- Tasks, histories, hosts and accounts are never deleted.
+- Tasks, histories, hosts and accounts are never deleted, and a host may add any number of tasks.
+- A revoked key is deleted, and the log doesn't say which it was. Restoring an earlier backup brings it back.
 - A host's name has up to 253 of a-z, 0-9, `.`, `-` and `_`, and begins with a letter or a digit.
 - Any operator may see and clear any task, and manage any host's keys.
 - A host may have several keys, so that one can be replaced with no gap. A key works until it's revoked, even if the operator who made it is disabled or changes their password.
