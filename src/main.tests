@@ -455,6 +455,14 @@ test "an idempotency key is for one operator's clear of one task, and repeats it
   })
 }
 
+test "a clear with an empty idempotency key is refused" {
+  with_server(() => {
+    root = log_in("root")
+    id = report(new_host(root, "web"), "backup", 1).int_at("task_id")
+    expect clear(root.with_header("idempotency-key", ""), id).status() == 400
+  })
+}
+
 test "a clear that's sent again under its idempotency key doesn't undo a later escalation" {
   with_server(() => {
     root = log_in("root")
