@@ -71,7 +71,9 @@ fn show_history(_: SignedIn<Text>, edit tx: Tx, id: Int, paging: Paging) -> Page
 fn clear_once(operator: SignedIn<Text>, request: Request, id: Int) -> TaskView {
   claim before clear_task(by, _, cleared) { by.id == operator.id and cleared == id }
 
-  key = request.header("idempotency-key").map(text => repeats.key(request, operator.id, text, id))
+  sent = request.header("idempotency-key")
+  if sent == "" { fail error.bad_request("An Idempotency-Key can't be empty.") }
+  key = sent.map(text => repeats.key(request, operator.id, text, id))
   match ledger.when_free(tx => tx.once(key, same => clear_task(operator, edit same, id))) {
     :first(task) | :repeat(task) => task
     :different => fail error.conflict("That key was for another request.", code: "key_reused")
