@@ -459,7 +459,9 @@ test "a clear with an empty idempotency key is refused" {
   with_server(() => {
     root = log_in("root")
     id = report(new_host(root, "web"), "backup", 1).int_at("task_id")
-    expect clear(root.with_header("idempotency-key", ""), id).status() == 400
+
+    // The server trims the space. With "", the test's client wouldn't send the header at all.
+    expect clear(root.with_header("idempotency-key", " "), id).status() == 400
   })
 }
 
