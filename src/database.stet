@@ -118,5 +118,33 @@ pub Migrations is db.Schema {
         """,
     ),
     db_rules.on_delete("task_is_kept", "task", "false"),
+
+    // A retired task has no deadline, and never changes again. An older build would put it in its
+    // host's orders, so that mustn't start. `retired_by_id` has no foreign key, since server/tables
+    // refuses one from a host's row to an account. Accounts are never deleted.
+    db.step(
+      "add_retirement",
+      """
+        alter table task
+          add column retired_at timestamptz,
+          add column retired_by_id text,
+          add constraint retired_by_someone check ((retired_at is null) = (retired_by_id is null)),
+          drop constraint deadline_fits_stage,
+          add constraint deadline_fits_stage check (
+            case when retired_at is not null then deadline is null
+            else stage = 'healthy' or (stage = 'halt') = (deadline is null) end)
+        """,
+    ).block_rollback(),
+    db_rules.on_update("retired_is_final", "task", "old.retired_at is null"),
+    db_rules.on_update(
+      "deadline_moves_or_task_is_retired",
+      "task",
+      """
+        new.retired_at is not null or new.sequence is distinct from old.sequence or case
+          when new.change_count = old.change_count then new.deadline is not distinct from old.deadline
+          else (new.deadline is null) = (new.stage = 'halt') end
+        """,
+    ),
+    db_rules.drop("deadline_moves_for_a_reason"),
   ]
 }

@@ -17,7 +17,9 @@ pub data Task {
   stage: Stage = :healthy,
   sequence: Sequence? = none,     // of the last checkpoint that was accepted
   interval_seconds: Seconds = 1,  // the time that it allowed, which each later stage lasts too
-  deadline: Moment? = none,       // none once the task has finished or been halted
+  deadline: Moment? = none,       // none once the task has finished, been halted or been retired
+  retired_at: Moment? = none,
+  retired_by_id: Text? = none,
 }
 
 pub Task is Row
@@ -25,8 +27,8 @@ pub Task is Row
 // A task's last checkpoint has no `due_in_seconds`.
 pub data Checkpoint { sequence: Sequence, due_in_seconds: Seconds? }
 
-// A clear has the id of its operator.
-pub type Event = deadline_check | checkpoint(Checkpoint) | clear(Text)
+// A clear or a retire has the id of its operator.
+pub type Event = deadline_check | checkpoint(Checkpoint) | clear(Text) | retire(Text)
 
 pub type Cause = missed_deadline | checkpoint | clear
 pub Cause is Json
@@ -62,16 +64,25 @@ pub fn Task.is_overdue(self, now: Moment) -> Bool {
   @deadline is some(deadline) and deadline <= now
 }
 
+pub fn Task.is_retired(self) -> Bool { @retired_at is not none }
+
 // A repeat isn't accepted either, or a late retry could make a dead task look healthy.
 fn Task.accepts(self, checkpoint: Checkpoint) -> Bool {
+  if @is_retired() { return false }
   last = @sequence else return true
   checkpoint.sequence > last
 }
 
-// A halted task has no deadline, and any other that's in trouble has one.
+// A retired or halted task has no deadline, and any other that's in trouble has one.
 pub fn Task.is_valid(self) -> Bool {
-  claim result == (has_finished(self) or (@deadline is none) == (@stage == :halt))
+  claim result
+    == if is_live(self) {
+      has_finished(self) or (@deadline is none) == (@stage == :halt)
+    } else {
+      @deadline is none
+    }
 
+  if @is_retired() { return @deadline is none }
   match @stage {
     :healthy => true
     :warn | :restart | :isolate => @deadline is not none
@@ -79,13 +90,14 @@ pub fn Task.is_valid(self) -> Bool {
   }
 }
 
-// A deadline has been missed even if a checkpoint or a clear gets here before the job does. So this
-// checks the deadline, and then takes the event's own step.
+// A deadline has been missed even if a request gets here before the job does. So this checks the
+// deadline, and then takes the event's own step.
 pub fn handle(task: Task, event: Event, now: Moment) -> Handled {
   spec after = result.task
-  spec is_missed = task.stage != :halt and task.deadline is some(due) and due <= now
+  spec is_missed =
+    is_live(task) and task.stage != :halt and task.deadline is some(due) and due <= now
   spec reached = rank(task.stage) + if is_missed { 1 } else { 0 }
-  spec is_recovery = result.is_accepted or event is :clear(_)
+  spec is_recovery = result.is_accepted or (is_live(task) and event is :clear(_))
 
   // A missed deadline is counted once, whichever event finds it.
   claim (result.miss is not none) == is_missed
@@ -98,7 +110,8 @@ pub fn handle(task: Task, event: Event, now: Moment) -> Handled {
   }
 
   // A checkpoint is called accepted just if it's newer, and just if its number is the one kept.
-  claim result.is_accepted == (event is :checkpoint(checkpoint) and is_newer(checkpoint, task))
+  claim result.is_accepted
+    == (is_live(task) and event is :checkpoint(checkpoint) and is_newer(checkpoint, task))
   claim result.is_accepted == (after.sequence != task.sequence)
   claim if result.is_accepted and event is :checkpoint(checkpoint) {
     after.sequence == checkpoint.sequence
@@ -117,16 +130,29 @@ pub fn handle(task: Task, event: Event, now: Moment) -> Handled {
       and recovery.to_stage == :healthy
       and recovery.at == now
       and match event {
-        :deadline_check => false
+        :deadline_check | :retire(_) => false
         :checkpoint(checkpoint) =>
           recovery.cause == :checkpoint and recovery.sequence == checkpoint.sequence
         :clear(operator_id) => recovery.cause == :clear and recovery.operator_id == operator_id
       }
   }
 
-  // Apart from an accepted checkpoint, only a stage change alters a task. It's then watched for as
-  // long as its last checkpoint allowed, unless it's been halted.
-  claim if not result.is_accepted {
+  // A retire ends the watch, and says when and by whom. Nothing else retires a task.
+  claim if is_live(task) and event is :retire(operator_id) {
+    after == Task {
+      ..task,
+      stage: after.stage,
+      deadline: none,
+      retired_at: now,
+      retired_by_id: operator_id,
+    }
+  } else {
+    after.retired_at == task.retired_at and after.retired_by_id == task.retired_by_id
+  }
+
+  // Apart from that and an accepted checkpoint, only a stage change alters a task. It's then
+  // watched for as long as its last checkpoint allowed, unless it's been halted.
+  claim if not result.is_accepted and event is not :retire(_) {
     if result.miss is none and result.recovery is none {
       after == task
     } else {
@@ -155,7 +181,8 @@ pub fn handle(task: Task, event: Event, now: Moment) -> Handled {
 // Returns the task as it is after one step, and the entry for its history if its stage changed.
 fn step(task: Task, event: Event, now: Moment) -> Outcome {
   spec after = result.task
-  spec is_missed = event is :deadline_check and task.deadline is some(due) and due <= now
+  spec is_missed =
+    is_live(task) and event is :deadline_check and task.deadline is some(due) and due <= now
 
   // A missed deadline moves a task exactly one stage forward, and nothing else moves it forward.
   claim if is_missed and task.stage != :halt { rank(after.stage) == rank(task.stage) + 1 }
@@ -166,12 +193,12 @@ fn step(task: Task, event: Event, now: Moment) -> Outcome {
 
   // Each stage lasts as long as the last checkpoint allowed.
   claim if event is not :checkpoint(_) { after.interval_seconds == task.interval_seconds }
-  claim if event is not :checkpoint(_) and after != task and after.stage != :halt {
+  claim if event is :deadline_check | :clear(_) and after != task and after.stage != :halt {
     after.deadline == now + Duration.from_seconds(task.interval_seconds)
   }
 
   // A new checkpoint or a clear returns a task to healthy, and nothing else moves it back.
-  claim if event is :checkpoint(checkpoint) and is_newer(checkpoint, task) {
+  claim if is_live(task) and event is :checkpoint(checkpoint) and is_newer(checkpoint, task) {
     after.stage == :healthy
       and after.sequence == checkpoint.sequence
       and if checkpoint.due_in_seconds is some(seconds) {
@@ -181,9 +208,9 @@ fn step(task: Task, event: Event, now: Moment) -> Outcome {
       }
   }
 
-  claim if event is :clear(_) { after.stage == :healthy }
+  claim if is_live(task) and event is :clear(_) { after.stage == :healthy }
   claim if event is :clear(_) and task.stage == :healthy { after == task }
-  claim if rank(after.stage) < rank(task.stage) { event is not :deadline_check }
+  claim if rank(after.stage) < rank(task.stage) { event is :checkpoint(_) | :clear(_) }
 
   // Any other checkpoint changes nothing, and no other event forgets the last sequence number.
   claim if event is :checkpoint(checkpoint) and not is_newer(checkpoint, task) { after == task }
@@ -201,23 +228,28 @@ fn step(task: Task, event: Event, now: Moment) -> Outcome {
         :checkpoint(checkpoint) =>
           change.cause == :checkpoint and change.sequence == checkpoint.sequence
         :clear(operator_id) => change.cause == :clear and change.operator_id == operator_id
+        :retire(_) => false
       }
   }
 
-  // A task never drops out of sight, unless it's halted or says that it has finished.
+  // A task never drops out of sight, unless it's halted or retired, or says that it has finished.
   claim if task.deadline is not none and after.deadline is none {
-    after.stage == :halt or (event is :checkpoint(checkpoint) and checkpoint.due_in_seconds is none)
+    after.stage == :halt
+      or event is :retire(_)
+      or (event is :checkpoint(checkpoint) and checkpoint.due_in_seconds is none)
   }
 
-  // Only its own checkpoint starts the watch on a task that has finished.
-  claim if has_finished(task) and after != task { event is :checkpoint(_) }
+  // Only its own checkpoint or a retire changes a task that has finished.
+  claim if has_finished(task) and after != task { event is :checkpoint(_) | :retire(_) }
 
   claim if task.is_valid() { after.is_valid() }
 
+  if task.is_retired() { return Outcome { task } }
   match event {
     :deadline_check => check_deadline(task, now)
     :checkpoint(checkpoint) => take_checkpoint(task, checkpoint, now)
     :clear(operator_id) => clear(task, operator_id, now)
+    :retire(operator_id) => retire(task, operator_id, now)
   }
 }
 
@@ -248,6 +280,7 @@ fn check_deadline(task: Task, now: Moment) -> Outcome {
 fn take_checkpoint(task: Task, checkpoint: Checkpoint, now: Moment) -> Outcome {
   if not task.accepts(checkpoint) { return Outcome { task } }
   healthy = Task {
+    ..task,
     stage: :healthy,
     sequence: checkpoint.sequence,
     interval_seconds: checkpoint.due_in_seconds else task.interval_seconds,
@@ -282,6 +315,11 @@ fn clear(task: Task, operator_id: Str, now: Moment) -> Outcome {
   }
 }
 
+// This isn't a stage change, so the history gets no entry.
+fn retire(task: Task, operator_id: Str, now: Moment) -> Outcome {
+  Outcome { task: Task { ..task, deadline: none, retired_at: now, retired_by_id: operator_id } }
+}
+
 // ## What the claims mean
 // These are written from the spec, and share nothing with the code above.
 
@@ -298,6 +336,8 @@ pub spec fn rank(stage: Stage) -> Int {
 spec fn is_newer(checkpoint: Checkpoint, task: Task) -> Bool {
   not (task.sequence is some(last) and checkpoint.sequence <= last)
 }
+
+spec fn is_live(task: Task) -> Bool { task.retired_at is none }
 
 spec fn has_finished(task: Task) -> Bool { task.stage == :healthy and task.deadline is none }
 
@@ -352,5 +392,19 @@ pub proof fn ignored_is_harmless(task: Task, checkpoint: Checkpoint, now: Moment
 pub proof fn finished_is_left_alone(task: Task, event: Event, now: Moment) {
   require has_finished(task), event is not :checkpoint(_)
 
+  spec handled = handle(task, event, now)
+  claim has_finished(handled.task) and handled == Handled { task: handled.task, miss: none }
+  claim if event is not :retire(_) { handled.task == task }
+}
+
+// Nothing changes a retired task or adds to its history, and no checkpoint is called accepted.
+pub proof fn retired_is_final(task: Task, event: Event, now: Moment) {
+  require task.retired_at is not none
+
   claim handle(task, event, now) == Handled { task, miss: none }
+}
+
+// No event reopens a task to a checkpoint that it would have ignored.
+pub proof fn sequence_never_falls(task: Task, event: Event, now: Moment) {
+  claim (handle(task, event, now).task.sequence else -1) >= (task.sequence else -1)
 }

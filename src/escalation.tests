@@ -68,3 +68,21 @@ test "a clear at the very moment of the last deadline records the halt, and then
   expect handled.miss?.to_stage == :halt and handled.recovery?.from_stage == :halt
   expect handled.task == Task { sequence: 5, interval_seconds: 60, deadline: at(300) }
 }
+
+test "a task that's retired keeps its stage and sequence number, and has no deadline" {
+  task = after_misses(each(0, 1, 2, 3, 4))
+  retired = Task { ..task, deadline: none, retired_at: at(59), retired_by_id: "ann" }
+  expect handle(task, :retire("ann"), at(59)) == Handled { task: retired, miss: none }
+}
+
+test "a retire at the very moment of the last deadline records the halt first" {
+  handled = handle(after_misses(3), :retire("ann"), at(240))
+  expect handled.miss?.to_stage == :halt and handled.recovery is none
+  expect handled.task.stage == :halt and handled.task.retired_at == at(240)
+}
+
+test "nothing changes a retired task" {
+  task = handle(after_misses(each(0, 2, 4)), :retire("ann"), at(250)).task
+  event: Event = each(:deadline_check, report(6), report(6, none), :clear("bo"), :retire("bo"))
+  expect handle(task, event, at(100_000_000)) == Handled { task, miss: none }
+}

@@ -770,6 +770,27 @@ test "the database refuses a write that would end a watch, or begin one for a fi
   })
 }
 
+test "the database refuses a retired task that has a deadline, and any change to one" {
+  with_server(() => {
+    _ = report(new_host(log_in("root"), "web"), "backup", 5, 600)
+    expect is_saved([move_to("warn", 1), add_miss(1, "healthy", "warn")])
+
+    retired: Sql = "retired_at = now(), retired_by_id = (select id from st_member)"
+    expect not is_saved(["update task set {retired}"])
+    expect not is_saved(["update task set retired_at = now(), deadline = null"])
+    expect is_saved(["update task set {retired}, deadline = null"])
+
+    expect not is_saved(["update task set sequence = 6"])
+    expect not is_saved(["update task set retired_at = retired_at + interval '1 hour'"])
+    expect not is_saved([
+      "update task set retired_at = null, retired_by_id = null, sequence = 6, deadline = now()",
+    ])
+    expect not is_saved([move_to("restart", 2), add_miss(2, "warn", "restart")])
+    expect not is_saved([add_miss(2, "warn", "restart")])
+    expect not is_saved(["delete from task"])
+  })
+}
+
 // ## Races and faults
 
 test "checkpoints that arrive together make one task, which keeps the newest" {
