@@ -146,5 +146,24 @@ pub Migrations is db.Schema {
         """,
     ),
     db_rules.drop("deadline_moves_for_a_reason"),
+
+    // Retiring a task frees its name, and takes it out of its host's orders.
+    db.step(
+      "index_live_names",
+      "create unique index concurrently if not exists task_live_name on task (host, name) where retired_at is null",
+    ),
+    db.step("free_retired_names", "alter table task drop constraint task_host_name_key"),
+    db.step(
+      "index_live_orders",
+      """
+        create index concurrently if not exists task_live_orders on task (host, id)
+        where stage <> 'healthy' and retired_at is null
+        """,
+    ),
+    db.step("drop_index_orders", "drop index concurrently if exists task_orders"),
+    db.step(
+      "index_retired",
+      "create index concurrently if not exists task_retired on task (host, id) where retired_at is not null",
+    ),
   ]
 }

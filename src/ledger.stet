@@ -44,7 +44,7 @@ pub fn history_of(id: Int) -> sql.Rows<Changes> {
 
 pub data Reported { id: Int, is_accepted: Bool, task: Task }
 
-// A task comes into being with its first checkpoint.
+// A task comes into being with the first checkpoint under a name that's free.
 pub fn report(edit tx: Tx, host: Str, name: Str, checkpoint: Checkpoint) -> Reported {
   claim before save(_, locked, event) {
     event == :checkpoint(checkpoint) and lock_or_add(host: host, name: name) returned locked
@@ -66,10 +66,26 @@ pub fn clear(edit tx: Tx, id: Int, operator_id: Str) {
     event is :clear(by) and by == operator_id and lock(id: id) returned locked
   }
 
+  claim before save(_, locked, _) { locked.head.task.retired_at is none }
   claim if succeeds { save returned _ }
 
   locked = lock(edit tx, id)
+  if locked.head.task.is_retired() {
+    fail error.conflict("That task has been retired.", code: "task_retired")
+  }
+
   _ = save(edit tx, locked, :clear(operator_id))
+}
+
+pub fn retire(edit tx: Tx, id: Int, operator_id: Str) {
+  claim before save(_, locked, event) {
+    event is :retire(by) and by == operator_id and lock(id: id) returned locked
+  }
+
+  claim if succeeds { save returned _ }
+
+  locked = lock(edit tx, id)
+  _ = save(edit tx, locked, :retire(operator_id))
 }
 
 // ## Watching deadlines
@@ -166,14 +182,17 @@ fn lock(edit tx: Tx, id: Int) -> Locked {
 }
 
 fn lock_or_add(edit tx: Tx, host: Str, name: Str) -> Locked {
-  by_name = Tasks.rows().where("host = {host} and name = {name}")
+  by_name = Tasks.rows().where("host = {host} and name = {name} and retired_at is null")
   if try_lock(edit tx, by_name) is some(locked) { return locked }
 
   // If another request is adding the same task, this waits for it.
-  tx.execute(
-    "insert into {Tasks.rows()} (host, name) values ({host}, {name}) on conflict (host, name) do nothing"
-  )
-  row.required(try_lock(edit tx, by_name))
+  tx.execute("""
+    insert into {Tasks.rows()} (host, name) values ({host}, {name})
+    on conflict (host, name) where retired_at is null do nothing
+    """)
+
+  // That request's task may have been retired already. The next try then adds a new one.
+  try_lock(edit tx, by_name) else fail task_busy()
 }
 
 // ## Saving

@@ -28,10 +28,17 @@ import ./reports
 claim never uses Db.write except [ledger.save, ledger.lock_or_add, hosts.add_host]
 
 // Each kind of event has one way in, whose own claims say what it passes on.
-claim never uses ledger.save except [ledger.report, ledger.clear, ledger.check_deadline]
+claim never uses ledger.save except [
+  ledger.report,
+  ledger.clear,
+  ledger.retire,
+  ledger.check_deadline,
+]
+
 claim never uses ledger.lock_or_add except [ledger.report]
 claim never uses ledger.report except [reports.report]
 claim never uses ledger.clear except [oversight.clear_task]
+claim never uses ledger.retire except [oversight.retire_task]
 
 fn add_routes(edit router: http.Router<Text>) {
   // A stranger can only log in or ask whether the server is up.

@@ -18,7 +18,10 @@ pub fn add_routes(edit router: http.Router<Text>) {
   router.read("GET /tasks", list_tasks)
   router.read("GET /tasks/:id", show_task)
   router.query("GET /tasks/:id/history", show_history)
-  router.with(ledger.may_wait, group => group.write("POST /tasks/:id/clear", clear_once))
+  router.with(ledger.may_wait, group => {
+    group.write("POST /tasks/:id/clear", clear_once)
+    group.write("POST /tasks/:id/retire", retire_when_free)
+  })
 }
 
 type Paging = owned.Wanted<100>
@@ -30,21 +33,31 @@ data TaskView is Row {
   stage: Stage,
   sequence: Int?,
   deadline: Moment?,
+  retired_at: Moment?,
+  retired_by: Text?,
 }
 
 TaskView is Json { writes_null = true }
 
-data Filter is http.Query { host: HostName? = none, stage: Stage? = none }
+fn task_views() -> sql.Rows<TaskView> {
+  """
+    select task.*, member.name as retired_by from {ledger.tasks()}
+    left join {members_sql.member_names()} member on member.id = task.retired_by_id
+    """
+}
+
+data Filter is http.Query { host: HostName? = none, stage: Stage? = none, retired: Bool = false }
 
 fn list_tasks(_: SignedIn<Text>, filter: Filter, paging: Paging) -> Page<TaskView> {
-  var rows = ledger.tasks()
+  var rows =
+    task_views().where(if filter.retired { "retired_at is not null" } else { "retired_at is null" })
   if filter.host is some(host) { rows = rows.where("host = {host}") }
   if filter.stage is some(stage) { rows = rows.where("stage = {stage}") }
   db.page<TaskView>(rows, "id", paging.page())
 }
 
 fn show_task(_: SignedIn<Text>, id: Int) -> TaskView {
-  error.found(db.find<TaskView>(ledger.tasks(), id))
+  error.found(db.find<TaskView>(task_views(), id))
 }
 
 data ChangeView is Json, Row {
@@ -59,7 +72,7 @@ data ChangeView is Json, Row {
 }
 
 fn show_history(_: SignedIn<Text>, edit tx: Tx, id: Int, paging: Paging) -> Page<ChangeView> {
-  _ = error.found(tx.find<TaskView>(ledger.tasks(), id))
+  _ = error.found(tx.find<TaskView>(task_views(), id))
   changes: sql.Rows<ChangeView> = """
     select stage_change.*, member.name as operator from {ledger.history_of(id)}
     left join {members_sql.member_names()} member on member.id = stage_change.operator_id
@@ -86,5 +99,21 @@ fn clear_task(operator: SignedIn<Text>, edit tx: Tx, id: Int) -> TaskView {
   claim if succeeds { ledger.clear returned _ }
 
   ledger.clear(edit tx, id, operator.id)
-  row.required(tx.find<TaskView>(ledger.tasks(), id))
+  row.required(tx.find<TaskView>(task_views(), id))
+}
+
+// Retiring a task again changes nothing, so a retry needs no idempotency key.
+fn retire_when_free(operator: SignedIn<Text>, id: Int) -> TaskView {
+  claim before retire_task(by, _, retired) { by.id == operator.id and retired == id }
+  claim if succeeds { last retire_task returned result }
+
+  ledger.when_free(tx => retire_task(operator, edit tx, id))
+}
+
+fn retire_task(operator: SignedIn<Text>, edit tx: Tx, id: Int) -> TaskView {
+  claim before ledger.retire(_, retired, by) { retired == id and by == operator.id }
+  claim if succeeds { ledger.retire returned _ }
+
+  ledger.retire(edit tx, id, operator.id)
+  row.required(tx.find<TaskView>(task_views(), id))
 }

@@ -92,5 +92,6 @@ Order is Row { change_number as "change_count" }
 // task that has since recovered.
 fn list_orders(caller: SignedIn<Text>, paging: owned.Wanted<1_000>) -> Page<Order> {
   host = api_keys_sql.device_of(caller)
-  db.page<Order>(ledger.tasks().where("host = {host} and stage <> 'healthy'"), "id", paging.page())
+  troubled = ledger.tasks().where("host = {host} and stage <> 'healthy' and retired_at is null")
+  db.page<Order>(troubled, "id", paging.page())
 }
