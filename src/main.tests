@@ -977,6 +977,78 @@ test "a deadline, a checkpoint and a clear that meet count one miss and one reco
   })
 }
 
+test "checkpoints that race a retire go to the old task before it, or to one new task after it" {
+  with_server(() => {
+    root = log_in("root")
+    web = new_host(root, "web")
+    first = report(web, "backup", 1, 600).int_at("task_id")
+    (retired, replies) = simulate(only: [], () => {
+      tasks.all(
+        () => retire(root, first),
+        () => tasks.map_index(2, i => report(web, "backup", i + 2, 600)),
+      )
+    })
+
+    expect root.get("/tasks/{first}").body == retired.body
+    expect replies.all(reply => reply.status() == 200) and is_accepted(replies[1])
+    (before, after) = (
+      replies.filter(reply => reply.int_at("task_id") == first),
+      replies.filter(reply => reply.int_at("task_id") != first),
+    )
+    expect retired.int_at("sequence")
+      == (before.map(reply => reply.int_at("sequence")).max() else 1)
+
+    live = root.get("/tasks")
+    expect live.int_at("items.size") == min(after.size, 1)
+    if after.max_by(reply => reply.int_at("sequence")) is some(newest) {
+      expect after.all(reply => reply.int_at("task_id") == live.int_at("items.0.id"))
+      expect live.json_at("items.0.sequence") == newest.json_at("sequence")
+      expect live.json_at("items.0.deadline") == newest.json_at("deadline")
+    }
+  })
+}
+
+// Another request has to add the task, and an operator retire it, between two of the checkpoint's
+// statements. The trigger has the same effect: the first insert adds nothing, and no task is found.
+test "a first checkpoint isn't lost if its twin's task is retired at once" {
+  with_server(() => {
+    root = log_in("root")
+    web = new_host(root, "web")
+    expect is_saved([
+      "create sequence inserts",
+      """
+        create function skip_first() returns trigger language plpgsql as $$
+        begin if nextval('inserts') = 1 then return null; end if; return new; end $$
+        """,
+      "create trigger skip_first before insert on task for each row execute function skip_first()",
+    ])
+    expect is_accepted(report(web, "backup", 1))
+      and column(root.get("/tasks"), "name") == ["backup"]
+  })
+}
+
+test "a deadline, a clear and two retires that meet count one miss and one retirement" {
+  with_server(() => {
+    root = log_in("root")
+    _ = add_operator(root, "ann")
+    operators = [root, log_in("ann")]
+    id = report(new_host(root, "web"), "backup", 1).int_at("task_id")
+    (retired, cleared) = simulate(only: [], () => {
+      move_clock(11s)
+      wait(each(0ms, 500ms))
+      tasks.all(() => tasks.map_index(2, i => retire(operators[i], id)), () => clear(root, id))
+    })
+
+    wait(2s)
+    for reply in retired { expect reply.body == root.get("/tasks/{id}").body }
+    if cleared.status() == 200 {
+      expect history_of(root, id) == ["missed_deadline warn", "clear healthy"]
+    } else {
+      expect cleared.text_at("code") == "task_retired" and history_of(root, id) == every_miss[..1]
+    }
+  })
+}
+
 // A fault can last for minutes, so these deadlines are hours apart.
 fn miss_and_recover_under_faults(replay: Str = "") {
   with_server(() => {
@@ -1186,15 +1258,21 @@ table holding(hold: Hold) -> Sql {
   :edited       => "update task set sequence = sequence where name like 'held %'"
 }
 
+type Ask = report | clear | retire
+
 // The held tasks were the first, so their names have their ids.
-fn ask_for_held(root: TestClient, web: TestClient, is_clear: Bool, id: Int) -> Reply {
-  if is_clear { clear(root, id) } else { report(web, "held {id}", 1, 600) }
+fn ask_for_held(root: TestClient, web: TestClient, ask: Ask, id: Int) -> Reply {
+  match ask {
+    :report => report(web, "held {id}", 1, 600)
+    :clear => clear(root, id)
+    :retire => retire(root, id)
+  }
 }
 
 // This tries each route that changes a task, with more requests than the server has connections.
 test "a held task holds up only its own requests, which get 503 and can be sent again" {
-  set_time_limit(2m)
-  (hold, is_clear, count) = (each(Hold.all), each(false, true), each(1, 30))
+  set_time_limit(5m)
+  (hold, ask, count) = (each(Hold.all), each(Ask.all), each(1, 30))
   with_server(() => {
     root = log_in("root")
     hosts = [new_host(root, "web"), new_host(root, "mail")]
@@ -1205,7 +1283,7 @@ test "a held task holds up only its own requests, which get 503 and can be sent 
     silent = report(hosts[0], "silent", 0, 1).int_at("task_id")
     while_holding(holding(hold), () => {
       (refused, _) = tasks.all(
-        () => tasks.map_index(30, i => ask_for_held(root, hosts[0], is_clear, i % count + 1)),
+        () => tasks.map_index(30, i => ask_for_held(root, hosts[0], ask, i % count + 1)),
         () => {
           for sequence in 1..=7 {
             wait(1s)
@@ -1220,13 +1298,13 @@ test "a held task holds up only its own requests, which get 503 and can be sent 
     })
 
     for id in steady { expect history_of(root, id).is_empty() }
-    again = ask_for_held(root, hosts[0], is_clear, 1)
-    expect again.status() == 200 and (is_clear or is_accepted(again))
+    again = ask_for_held(root, hosts[0], ask, 1)
+    expect again.status() == 200 and (ask != :report or is_accepted(again))
   })
 }
 
 test "a request waits for a task that's only held for a moment" {
-  (is_clear, moment) = (each(false, true), each(100ms, 3s))
+  (ask, moment) = (each(Ask.all), each(100ms, 3s))
   with_server(() => {
     root = log_in("root")
     web = new_host(root, "web")
@@ -1236,12 +1314,12 @@ test "a request waits for a task that's only held for a moment" {
       () => while_holding(holding(:edited), () => wait(moment + 100ms)),
       () => {
         wait(100ms)
-        reply = ask_for_held(root, web, is_clear, 1)
+        reply = ask_for_held(root, web, ask, 1)
         expect checkpoint().since - started >= moment.ms() + 100
         reply
       },
     )
-    expect reply.status() == 200 and (is_clear or is_accepted(reply))
+    expect reply.status() == 200 and (ask != :report or is_accepted(reply))
   })
 }
 
@@ -1258,7 +1336,13 @@ table ModelId | host: Size | task: Str {
 
 type SequenceStep = Int where -1 <= it <= 1
 type NextDue = soon | later | finished
-type Action = keep_silent | report(ModelId, SequenceStep, NextDue) | clear(ModelId) | crash
+
+type Action =
+  | keep_silent
+  | report(ModelId, SequenceStep, NextDue)
+  | clear(ModelId)
+  | retire(ModelId)
+  | crash
 
 // An action that follows an hour's jump usually gets there before the job does.
 data Turn { is_hour_later: Bool, action: Action }
@@ -1267,6 +1351,9 @@ type Turns = List<Turn> where it.size <= 16
 const stages: List<Text> = ["healthy", "warn", "restart", "isolate", "halt"]
 
 data ModelTask {
+  id: Int,
+  name: ModelId,
+  is_retired: Bool = false,
   misses: Size = 0,
   sequence: Int = 1,
   allowed: Int = 1,
@@ -1294,13 +1381,25 @@ fn ModelTask.expect_shown(self, reply: Reply, start: Moment) {
   expect deadline.map(at => (at - start).seconds() / 1_800) == @deadline
 }
 
+fn ModelTask.expect_shown_to_operator(self, reply: Reply, start: Moment) {
+  @expect_shown(reply, start)
+  expect reply.json_at("retired_by") == if @is_retired { `"root"` } else { "null" }
+}
+
+// An action is for the latest task that has had its name.
+fn latest(model: [ModelTask], name: ModelId) -> Size {
+  model.find_last_where(task => task.name == name) else panic("each name begins with a task")
+}
+
 fn compare_with_model(turns: [Turn]) {
   with_server(() => {
     root = log_in("root")
     hosts = [new_host(root, "web"), new_host(root, "mail")]
     started = Moment.from_ms(checkpoint().at)
-    ids = ModelId.all.map(it => report(hosts[it.host], it.task, 1, 1_800).int_at("task_id"))
-    var model = ids.map(_ => ModelTask {}), now = 0
+    var now = 0
+    var model = ModelId.all.map(it => {
+      ModelTask { id: report(hosts[it.host], it.task, 1, 1_800).int_at("task_id"), name: it }
+    })
 
     for turn in turns {
       if turn.is_hour_later {
@@ -1312,28 +1411,47 @@ fn compare_with_model(turns: [Turn]) {
       match turn.action {
         :keep_silent => {}
         :report(it, step, due) => {
-          edit task = model[Int(it)]
-          (sequence, allowed) = (task.sequence + step, if due == :soon { 1 } else { 3 })
+          is_new = model[latest(model, it)].is_retired
+
+          // A new task counts from 1 again.
+          sequence = if is_new { 1 } else { model[latest(model, it)].sequence + step }
+          allowed = if due == :soon { 1 } else { 3 }
           reply = if due == :finished {
             finish(hosts[it.host], it.task, sequence)
           } else {
             report(hosts[it.host], it.task, sequence, allowed * 1_800)
           }
 
-          if step > 0 {
+          if is_new {
+            expect model.all(task => task.id != reply.int_at("task_id"))
+            model.push(ModelTask { id: reply.int_at("task_id"), name: it })
+          }
+
+          edit task = model[latest(model, it)]
+          if is_new or step > 0 {
             task.sequence = sequence
             task.allowed = allowed
             task.recover("checkpoint", now)
             if due == :finished { task.deadline = none }
           }
 
-          expect is_accepted(reply) == (step > 0) and reply.int_at("task_id") == ids[Int(it)]
+          expect is_accepted(reply) == (is_new or step > 0) and reply.int_at("task_id") == task.id
           task.expect_shown(reply, started)
         }
         :clear(it) => {
-          edit task = model[Int(it)]
-          if task.misses > 0 { task.recover("clear", now) }
-          task.expect_shown(clear(root, ids[Int(it)]), started)
+          edit task = model[latest(model, it)]
+          if task.is_retired {
+            expect clear(root, task.id).status() == 409
+          } else {
+            if task.misses > 0 { task.recover("clear", now) }
+            task.expect_shown_to_operator(clear(root, task.id), started)
+          }
+        }
+        :retire(it) => {
+          edit task = model[latest(model, it)]
+          task.is_retired = true
+          task.deadline = none
+          task.expect_shown_to_operator(retire(root, task.id), started)
         }
         :crash => {
           kill()
@@ -1342,24 +1460,26 @@ fn compare_with_model(turns: [Turn]) {
       }
 
       wait(1s)
-      for index, task in model {
-        task.expect_shown(root.get("/tasks/{ids[index]}"), started)
-        expect history_of(root, ids[index]) == task.history
+      for task in model {
+        task.expect_shown_to_operator(root.get("/tasks/{task.id}"), started)
+        expect history_of(root, task.id) == task.history
       }
 
       for misses, stage in stages {
-        at_stage = ModelId.all.filter(it => model[Int(it)].misses == misses)
-        expect column(root.get("/tasks?stage={stage}"), "id")
-          == at_stage.map(it => "{ids[Int(it)]}")
+        at_stage = model.filter(task => not task.is_retired and task.misses == misses)
+        expect column(root.get("/tasks?stage={stage}"), "id") == at_stage.map(task => "{task.id}")
       }
 
+      retired = model.filter(task => task.is_retired)
+      expect column(root.get("/tasks?retired=true"), "id") == retired.map(task => "{task.id}")
+
       for index, host in hosts {
-        troubled = ModelId.all.filter(it => it.host == index and model[Int(it)].misses > 0)
+        troubled =
+          model.filter(task => task.name.host == index and not task.is_retired and task.misses > 0)
         orders = host.get("/orders")
-        expect column(orders, "task_id") == troubled.map(it => "{ids[Int(it)]}")
-        expect column(orders, "stage") == troubled.map(it => stages[model[Int(it)].misses])
-        expect column(orders, "change_number")
-          == troubled.map(it => "{model[Int(it)].history.size}")
+        expect column(orders, "task_id") == troubled.map(task => "{task.id}")
+        expect column(orders, "stage") == troubled.map(task => stages[task.misses])
+        expect column(orders, "change_number") == troubled.map(task => "{task.history.size}")
       }
     }
   })
@@ -1379,6 +1499,7 @@ test "the server agrees with the model on each event, on time or late, at each s
     :report(:web_backup, 1, :later),
     :report(:web_backup, 1, :finished),
     :clear(:web_backup),
+    :retire(:web_backup),
   )
   event = Turn { is_hour_later: each(false, true), action }
   compare_with_model(silence + [event, Turn { is_hour_later: true, action: :clear(:web_backup) }])
