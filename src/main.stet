@@ -78,7 +78,7 @@ fn main() {
   // different tasks would conflict with each other.
   var opened = db.open_from_settings(db.all_read_committed())
   opened.migrate<database.Migrations>()
-  with Db = opened { operators.add_first_admin() }
+  with Db = opened { operators.apply_admin_settings() }
 
   cores.each(config.core_count(port), _ => {
     with Db = opened, session.Sessions = session_sql.in_db() {

@@ -712,6 +712,76 @@ test "only a new name in the settings makes an admin" {
   })
 }
 
+fn restart_to_disable(name: Str, admin: Str = "root") {
+  kill()
+  start(["ADMIN_NAME={admin}", "ADMIN_PASSWORD={password_of(admin)}", "DISABLE_ADMIN={name}"])
+}
+
+test "the admin whom the settings name is shut out for good, and their keys go on working" {
+  with_server(() => {
+    root = log_in("root")
+    web = new_host(root, "web")
+    retired = retire(root, report(web, "backup", 1).int_at("task_id"))
+
+    restart_to_disable("root", admin: "second")
+    expect root.get("/tasks").status() == 401
+    expect try_login("root", password_of("root")).status() == 403
+    second = log_in("second")
+    expect column(second.get("/operators"), "disabled") == ["true", "false"]
+    expect is_accepted(report(web, "index", 1))
+
+    // Neither naming them again nor leaving the setting empty changes anything.
+    for name in ["root", "", "nobody"] {
+      since = checkpoint()
+      restart_to_disable(name)
+      expect since.was_logged("DISABLE_ADMIN doesn't name an admin") == (name == "nobody")
+      expect root.get("/tasks").status() == 401
+      expect try_login("root", password_of("root")).status() == 403
+      expect column(second.get("/operators"), "disabled") == ["true", "false"]
+      expect second.get("/tasks?retired=true").json_at("items") == "[{retired.body}]"
+    }
+  })
+}
+
+test "the only admin can be disabled, and so can one who's added at the same start" {
+  with_server(() => {
+    restart_to_disable(each("root", "ROOT"))
+    expect try_login("root", password_of("root")).status() == 403
+    restart_to_disable("second", admin: "second")
+    expect try_login("second", password_of("second")).status() == 403
+  })
+}
+
+test "a name that isn't an admin's gets a warning, and disables nobody" {
+  with_server(() => {
+    root = log_in("root")
+    _ = add_operator(root, "ann")
+    ann = log_in("ann")
+    for name in ["ann", "root,ann", "roo%", "a\nb", "é".repeat(5_000)] {
+      since = checkpoint()
+      restart_to_disable(name)
+      expect since.was_logged("DISABLE_ADMIN doesn't name an admin")
+      for operator in [root, ann] {
+        expect column(operator.get("/operators"), "disabled") == ["false", "false"]
+      }
+    }
+  })
+}
+
+test "whatever fails as it starts, the server never serves the admin whom it's to disable" {
+  set_time_limit(5m)
+  with_server(() => {
+    root = log_in("root")
+    simulate(() => {
+      restart_to_disable("root", admin: "second")
+      expect root.get("/tasks").end is not :status(200)
+    })
+
+    expect becomes_true(2m, () => anonymous().get("/healthz").end is :status(200))
+    expect becomes_true(2m, () => root.get("/tasks").end is :status(401))
+  })
+}
+
 test "a session lasts 24 hours, whether or not it's used" {
   with_server(() => {
     (busy, idle) = (log_in("root"), log_in("root"))

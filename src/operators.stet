@@ -1,6 +1,8 @@
-// Operators' accounts. An admin adds and disables them.
+// Operators' accounts. An admin adds and disables them, and the settings add and disable admins.
 import backoff
 import json { Json }
+import logging
+import settings
 import server/account
 import server/db { Tx }
 import server/http { Anyone, NoLimit, Request, Response, SignedIn, Staff }
@@ -12,14 +14,30 @@ import ./database { accounts }
 // Other operators have the role 0.
 pub const admin_role = 1
 
-// This runs at every start, and only uses a name once, so it's safe to repeat. It waits out a
+// This runs at every start, and only adds a name once, so it's safe to repeat. It waits out a
 // database that's briefly away, since no deadline is checked until the server has started.
-pub fn add_first_admin() {
+pub fn apply_admin_settings() {
+  to_disable = settings.text("DISABLE_ADMIN")
   backoff.retry(
-    () => members.add_admin_from_env("ADMIN_NAME", "ADMIN_PASSWORD", accounts, admin_role),
+    () => {
+      members.add_admin_from_env("ADMIN_NAME", "ADMIN_PASSWORD", accounts, admin_role)
+      if to_disable is some(name) { disable_admin(name) }
+    },
     should_retry: e => e.status is 503 | 504,
     max_attempts: 20,
   )
+}
+
+// Only the settings can do this, or a thief with one admin's password could lock out the rest.
+fn disable_admin(name: Str) {
+  if members_sql.by_name(name) is some(member) and member.role == admin_role {
+    db.transaction(tx => members.disable(edit tx, member.id, members.allowed_by_app(), accounts))
+    logging.info("the admin in DISABLE_ADMIN is disabled", [("name", "{name}")])
+  } else {
+    logging.warn("DISABLE_ADMIN doesn't name an admin, so nobody was disabled", [
+      ("name", "{name}"),
+    ])
+  }
 }
 
 pub fn add_routes(edit router: http.Router<Text>) {

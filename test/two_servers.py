@@ -1,8 +1,9 @@
 #!/usr/bin/env python3
 """Runs two copies of the built server on one database, and kills one while tasks are escalating.
 
-Every history then has to replay to its task's stage. Last, psql holds one task's row, which mustn't
-stop the others being watched or reporting.
+Every history then has to replay to its task's stage. Next, psql holds one task's row, which mustn't
+stop the others being watched or reporting. Last, a copy starts with DISABLE_ADMIN while that admin
+is busy on the other.
 """
 import http.client
 import json
@@ -65,8 +66,8 @@ def is_up(port):
         return False
 
 
-def start(port):
-    settings = {"PORT": str(port), "ADMIN_NAME": "root", "ADMIN_PASSWORD": PASSWORD}
+def start(port, **more):
+    settings = {"PORT": str(port), "ADMIN_NAME": "root", "ADMIN_PASSWORD": PASSWORD} | more
     with open(f"server-{port}.log", "w") as log:
         return subprocess.Popen([os.environ["PROGRAM"]], env=os.environ | settings, stderr=log)
 
@@ -126,6 +127,46 @@ def check_held_row(root, key, add_task):
     wait_until("the held task moves on", lambda: stage(held) != held_at)
 
 
+def check_shut_out(servers, pool, root, key):
+    """A thief keeps writing and logging in as root, and mustn't hold up the start or outlast it."""
+    login = {"name": "root", "password": PASSWORD}
+    tokens, is_over = [root], threading.Event()
+
+    def steal(i):
+        while not is_over.is_set():
+            try:
+                if i == 0:
+                    tokens.append(call(PORTS[0], "POST", "/login", body=login)["token"])
+                else:
+                    call(PORTS[0], "POST", f"/tasks/{i}/clear", root)
+            except AssertionError as refusal:
+                return refusal.args[0][2]
+
+    refusals = pool.map(steal, range(8))
+    try:
+        wait_until("the thief has logged in", lambda: len(tokens) > 1)
+        servers[1] = start(PORTS[1], ADMIN_NAME="second", DISABLE_ADMIN="root")
+        wait_until("the copy that disables root is up", lambda: is_up(PORTS[1]))
+        for port in PORTS:
+            for token in tokens:
+                call(port, "GET", "/tasks", token, expect=401)
+            call(port, "POST", "/login", body=login, expect=403)
+            call(port, "GET", "/orders", key)
+    finally:
+        is_over.set()
+    print("the thief got", list(refusals))
+
+    # It lasts once the setting is gone, though ADMIN_NAME names root.
+    servers[1].terminate()
+    assert servers[1].wait(30) == 0
+    servers[1] = start(PORTS[1])
+    wait_until("it's up without the setting", lambda: is_up(PORTS[1]))
+    call(PORTS[1], "POST", "/login", body=login, expect=403)
+    second = call(PORTS[1], "POST", "/login", body=login | {"name": "second"})["token"]
+    disabled = {it["name"]: it["disabled"] for it in all_pages("/operators", second)}
+    assert disabled == {"root": True, "second": False}, disabled
+
+
 def run(servers, pool):
     wait_until("both servers are up", lambda: all(map(is_up, PORTS)))
     root = call(PORTS[0], "POST", "/login", body={"name": "root", "password": PASSWORD})["token"]
@@ -174,6 +215,7 @@ def run(servers, pool):
         check_history(task, history)
 
     check_held_row(root, key, lambda task, seconds: report(PORTS[0], task, 1, seconds)["task_id"])
+    check_shut_out(servers, pool, root, key)
 
     servers[0].terminate()
     assert servers[0].wait(30) == 0
