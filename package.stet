@@ -8,4 +8,5 @@ limits src/main.stet
 
   // A table can only be reached through the module that declares it.
   only src/hosts, src/ledger may use server/tables
-  only src/ledger may use db.unchecked, server/db_group
+  only src/ledger may use server/db_group
+  only src/key_places, src/ledger may use db.unchecked

@@ -1,5 +1,6 @@
 // The hosts that report, and their keys. Any operator may manage them.
 import error
+import format
 import json { Json }
 import sql { Row }
 import server/account
@@ -9,11 +10,13 @@ import server/db { Page, Tx }
 import server/http { Created, Request, Response, SignedIn }
 import server/idempotency_sql
 import server/members
+import server/members_sql
 import server/owned
 import server/row_ids { Id }
 import server/tables
 import server/verbs { Verbs }
 import ./database { accounts }
+import ./key_places
 
 pub fn add_routes(edit router: http.Router<Text>) {
   router.read("GET /hosts", list_hosts)
@@ -21,6 +24,7 @@ pub fn add_routes(edit router: http.Router<Text>) {
   router.read_with_access("GET /hosts/:name/keys", list_keys)
   router.with(members.slow, group => group.write("POST /hosts/:name/keys", add_key))
   router.write("DELETE /hosts/:name/keys/:key_id", revoke_key)
+  router.read_with_access("GET /operators/:id/keys", list_keys_made)
 }
 
 // A host's keys belong to its name, so a host is never renamed or deleted.
@@ -90,4 +94,19 @@ fn add_key(operator: SignedIn<Text>, request: Request, name: HostName, new: NewK
 fn revoke_key(_: SignedIn<Text>, name: HostName, key_id: Str) {
   if not api_keys_sql.list_device_keys(name).any(key => key.id == key_id) { fail error.not_found() }
   db.transaction(tx => api_keys_sql.revoke_device_keys(edit tx, name, key_id))
+}
+
+data KeyOfHost is Json { host: Text, key: format.Flat<api_keys_sql.Key> }
+
+fn list_keys_made(_: SignedIn<Text>, id: Str, paging: owned.Wanted<1_000>) -> Page<KeyOfHost> {
+  places = key_places.made_by(error.found(members_sql.get(id)).id, paging.page())
+  var keys = Map<Text, KeyOfHost>()
+  for host in Set.of(places.items.map(place => place.host)) {
+    for key in api_keys_sql.list_device_keys(host) {
+      keys[key.id] = KeyOfHost { host, key: format.Flat(key) }
+    }
+  }
+
+  // A key is missing if it has just been revoked.
+  Page { items: places.items.filter_map(place => keys.swap_remove(place.id)), next: places.next }
 }

@@ -678,6 +678,74 @@ test "only an admin adds or disables an operator, whose clears stay in the histo
   })
 }
 
+test "an operator's keys are listed until they're revoked, even once the operator is disabled" {
+  with_server(() => {
+    root = log_in("root")
+    (ann_id, bo_id) =
+      (add_operator(root, "ann").text_at("id"), add_operator(root, "bo").text_at("id"))
+    (ann, bo) = (log_in("ann"), log_in("bo"))
+    hosts = ["web-1", "web-2"]
+    for host in hosts { _ = new_host(root, host) }
+    keys = hosts.map(host => add_key(ann, host, password_of("ann")))
+    spare = add_key(ann, "web-2", password_of("ann"))
+    expect ann.delete("/hosts/web-2/keys/{spare.text_at("id")}").status() == 204
+    expect root.post("/operators/{ann_id}/disable", "").status() == 204
+    for i, host in hosts {
+      expect is_accepted(report(with_key(host, keys[i]), "backup", 1))
+    }
+
+    listed = bo.get("/operators/{ann_id}/keys")
+    expect column(listed, "host") == ["web-1", "web-2"]
+    expect column(listed, "id") == keys.map(key => key.text_at("id"))
+    for i, host in hosts {
+      as_on_host = root.get("/hosts/{host}/keys").json_at("items.1")
+      expect listed.json_at("items.{i}") == "\{\"host\":\"{host}\",{as_on_host[1..]}"
+      expect not listed.contains(keys[i].text_at("key"))
+    }
+
+    for i, host in hosts {
+      expect root.delete("/hosts/{host}/keys/{keys[i].text_at("id")}").status() == 204
+    }
+
+    for id in [ann_id, bo_id] {
+      expect root.get("/operators/{id}/keys").json_at("items") == "[]"
+    }
+
+    for id in ["nobody", "ann", "%27"] { expect root.get("/operators/{id}/keys").status() == 404 }
+  })
+}
+
+test "the pages of a disabled admin's keys have each key once, even if each is revoked on the way" {
+  (limit, is_revoking) = (each(1, 2), each(false, true))
+  with_server(() => {
+    root = log_in("root")
+    root_id = root.get("/operators").text_at("items.0.id")
+    for host in ["web", "db"] { _ = add_host(root, host) }
+    made = ["web", "db", "web", "web", "db"].map(host => {
+      "/hosts/{host}/keys/{add_key(root, host).text_at("id")}"
+    })
+
+    restart_to_disable("root", admin: "second")
+    second = log_in("second")
+
+    var found = List<Text>(), after = ""
+    loop {
+      page = second.get("/operators/{root_id}/keys?limit={limit}&after={after}")
+      expect page.int_at("items.size") <= limit
+      for i, id in column(page, "id") {
+        path = "/hosts/{page.text_at("items.{i}.host")}/keys/{id}"
+        if is_revoking { expect second.delete(path).status() == 204 }
+        found.push(path)
+      }
+
+      if not page.contains(`"next":"`) { break }
+      after = page.text_at("next")
+    }
+
+    expect found.sorted() == made.sorted()
+  })
+}
+
 fn restart_with_admin(name: Str, password: Str) {
   kill()
   start(["ADMIN_NAME={name}", "ADMIN_PASSWORD={password}"])
@@ -825,6 +893,7 @@ test "a host can't act as an operator, nor an operator as a host, nor a stranger
         "/hosts",
         "/hosts/web/keys",
         "/operators",
+        "/operators/x/keys",
       ] {
         expect client.get(path).status() == 401
       }
