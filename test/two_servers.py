@@ -2,8 +2,8 @@
 """Runs two copies of the built server on one database, and kills one while tasks are escalating.
 
 Every history then has to replay to its task's stage. Next, psql holds one task's row, which mustn't
-stop the others being watched or reporting. Last, a copy starts with DISABLE_ADMIN while that admin
-is busy on the other.
+stop the others being watched or reporting. Then a copy starts with DISABLE_ADMIN while that admin is
+busy on the other. Last, retires on one copy race with checkpoints on the other.
 """
 import http.client
 import json
@@ -165,6 +165,29 @@ def check_shut_out(servers, pool, root, key):
     second = call(PORTS[1], "POST", "/login", body=login | {"name": "second"})["token"]
     disabled = {it["name"]: it["disabled"] for it in all_pages("/operators", second)}
     assert disabled == {"root": True, "second": False}, disabled
+    return second
+
+
+def check_retire_races(pool, operator, report):
+    """Each checkpoint is newer than the last, so each must be accepted, and kept by its task."""
+
+    def race(name):
+        last_sent, retired = {}, {}
+        task_id = report(PORTS[0], name, 0, 600)["task_id"]
+        last_sent[task_id] = 0
+        for sequence in range(1, 51):
+            retiring = pool.submit(call, PORTS[1], "POST", f"/tasks/{task_id}/retire", operator)
+            reply = report(PORTS[0], name, sequence, 600)
+            assert reply["accepted"] and reply["task_id"] not in retired, reply
+            retired[task_id] = retiring.result()
+            task_id = reply["task_id"]
+            last_sent[task_id] = sequence
+        for task_id, sequence in last_sent.items():
+            task = call(PORTS[0], "GET", f"/tasks/{task_id}", operator)
+            assert task["sequence"] == sequence and task == retired.get(task_id, task), task
+            assert (task["deadline"] is None) == (task_id in retired), task
+
+    list(pool.map(race, [f"{i}" + "🐕" * 199 for i in range(4)]))
 
 
 def run(servers, pool):
@@ -215,7 +238,12 @@ def run(servers, pool):
         check_history(task, history)
 
     check_held_row(root, key, lambda task, seconds: report(PORTS[0], task, 1, seconds)["task_id"])
-    check_shut_out(servers, pool, root, key)
+
+    # Each has new threads, since a thread keeps its connection to a server that has been stopped.
+    with ThreadPoolExecutor(8) as thieves:
+        second = check_shut_out(servers, thieves, root, key)
+    with ThreadPoolExecutor(8) as racers:
+        check_retire_races(racers, second, report)
 
     servers[0].terminate()
     assert servers[0].wait(30) == 0
