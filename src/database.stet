@@ -165,5 +165,36 @@ pub Migrations is db.Schema {
       "index_retired",
       "create index concurrently if not exists task_retired on task (host, id) where retired_at is not null",
     ),
+
+    // A sequence number only counts within its run. An older build would take any run's checkpoint
+    // for the latest one's, so that mustn't start.
+    db.step(
+      "add_task_run",
+      "alter table task add column run bigint not null default 0 check (run >= 0)",
+    ).block_rollback(),
+    db.step(
+      "add_change_run",
+      "alter table stage_change add column run bigint not null default 0 check (run >= 0)",
+    ),
+    db_rules.on_update(
+      "task_and_run_never_go_back",
+      "task",
+      """
+        new.change_count >= old.change_count
+        and (new.run, coalesce(new.sequence, -1)) >= (old.run, coalesce(old.sequence, -1))
+        """,
+    ),
+    db_rules.drop("task_never_goes_back"),
+    db_rules.on_update(
+      "deadline_moves_or_run_begins",
+      "task",
+      """
+        new.retired_at is not null or new.run <> old.run or new.sequence is distinct from old.sequence
+        or case
+          when new.change_count = old.change_count then new.deadline is not distinct from old.deadline
+          else (new.deadline is null) = (new.stage = 'halt') end
+        """,
+    ),
+    db_rules.drop("deadline_moves_or_task_is_retired"),
   ]
 }

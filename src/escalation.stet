@@ -7,6 +7,8 @@ pub type Stage = healthy | warn | restart | isolate | halt
 pub Stage is Json
 pub Stage is Row
 
+// A task chooses both. Its sequence numbers may begin again with each higher run.
+pub type Run = Int where it >= 0
 pub type Sequence = Int where it >= 0
 
 // From a second to 366 days.
@@ -15,7 +17,8 @@ pub type Seconds = Int where 1 <= it <= 31_622_400
 // The defaults are those of a task that has yet to report.
 pub data Task {
   stage: Stage = :healthy,
-  sequence: Sequence? = none,     // of the last checkpoint that was accepted
+  run: Run = 0,                   // of the last checkpoint that was accepted
+  sequence: Sequence? = none,     // likewise
   interval_seconds: Seconds = 1,  // the time that it allowed, which each later stage lasts too
   deadline: Moment? = none,       // none once the task has finished, been halted or been retired
   retired_at: Moment? = none,
@@ -25,7 +28,7 @@ pub data Task {
 pub Task is Row
 
 // A task's last checkpoint has no `due_in_seconds`.
-pub data Checkpoint { sequence: Sequence, due_in_seconds: Seconds? }
+pub data Checkpoint { run: Run, sequence: Sequence, due_in_seconds: Seconds? }
 
 // A clear or a retire has the id of its operator.
 pub type Event = deadline_check | checkpoint(Checkpoint) | clear(Text) | retire(Text)
@@ -40,6 +43,7 @@ pub data Change {
   to_stage: Stage,
   cause: Cause,
   at: Moment,
+  run: Run,
   missed_deadline: Moment? = none,
   sequence: Sequence? = none,
   operator_id: Text? = none,
@@ -70,7 +74,7 @@ pub fn Task.is_retired(self) -> Bool { @retired_at is not none }
 fn Task.accepts(self, checkpoint: Checkpoint) -> Bool {
   if @is_retired() { return false }
   last = @sequence else return true
-  checkpoint.sequence > last
+  (checkpoint.run, checkpoint.sequence) > (@run, last)
 }
 
 // A retired or halted task has no deadline, and any other that's in trouble has one.
@@ -107,14 +111,16 @@ pub fn handle(task: Task, event: Event, now: Moment) -> Handled {
       and miss.cause == :missed_deadline
       and miss.missed_deadline == task.deadline
       and miss.at == now
+      and miss.run == task.run
   }
 
-  // A checkpoint is called accepted just if it's newer, and just if its number is the one kept.
+  // A checkpoint is called accepted just if it's newer, and just if its numbers are the ones kept.
   claim result.is_accepted
     == (is_live(task) and event is :checkpoint(checkpoint) and is_newer(checkpoint, task))
-  claim result.is_accepted == (after.sequence != task.sequence)
+  claim result.is_accepted == (after.run != task.run or after.sequence != task.sequence)
   claim if result.is_accepted and event is :checkpoint(checkpoint) {
-    after.sequence == checkpoint.sequence
+    after.run == checkpoint.run
+      and after.sequence == checkpoint.sequence
       and if checkpoint.due_in_seconds is some(seconds) {
         after.deadline == now + Duration.from_seconds(seconds) and after.interval_seconds == seconds
       } else {
@@ -129,6 +135,7 @@ pub fn handle(task: Task, event: Event, now: Moment) -> Handled {
     rank(recovery.from_stage) == reached
       and recovery.to_stage == :healthy
       and recovery.at == now
+      and recovery.run == after.run
       and match event {
         :deadline_check | :retire(_) => false
         :checkpoint(checkpoint) =>
@@ -200,6 +207,7 @@ fn step(task: Task, event: Event, now: Moment) -> Outcome {
   // A new checkpoint or a clear returns a task to healthy, and nothing else moves it back.
   claim if is_live(task) and event is :checkpoint(checkpoint) and is_newer(checkpoint, task) {
     after.stage == :healthy
+      and after.run == checkpoint.run
       and after.sequence == checkpoint.sequence
       and if checkpoint.due_in_seconds is some(seconds) {
         after.deadline == now + Duration.from_seconds(seconds) and after.interval_seconds == seconds
@@ -212,9 +220,9 @@ fn step(task: Task, event: Event, now: Moment) -> Outcome {
   claim if event is :clear(_) and task.stage == :healthy { after == task }
   claim if rank(after.stage) < rank(task.stage) { event is :checkpoint(_) | :clear(_) }
 
-  // Any other checkpoint changes nothing, and no other event forgets the last sequence number.
+  // Any other checkpoint changes nothing, and no other event forgets the last one's numbers.
   claim if event is :checkpoint(checkpoint) and not is_newer(checkpoint, task) { after == task }
-  claim if event is not :checkpoint(_) { after.sequence == task.sequence }
+  claim if event is not :checkpoint(_) { after.run == task.run and after.sequence == task.sequence }
 
   // The history gets an entry just when the stage changes, and it tells the truth.
   claim (result.change is none) == (after.stage == task.stage)
@@ -222,6 +230,7 @@ fn step(task: Task, event: Event, now: Moment) -> Outcome {
     change.from_stage == task.stage
       and change.to_stage == after.stage
       and change.at == now
+      and change.run == after.run
       and match event {
         :deadline_check =>
           change.cause == :missed_deadline and change.missed_deadline == task.deadline
@@ -272,6 +281,7 @@ fn check_deadline(task: Task, now: Moment) -> Outcome {
       to_stage: stage,
       cause: :missed_deadline,
       at: now,
+      run: task.run,
       missed_deadline: task.deadline,
     },
   }
@@ -282,6 +292,7 @@ fn take_checkpoint(task: Task, checkpoint: Checkpoint, now: Moment) -> Outcome {
   healthy = Task {
     ..task,
     stage: :healthy,
+    run: checkpoint.run,
     sequence: checkpoint.sequence,
     interval_seconds: checkpoint.due_in_seconds else task.interval_seconds,
     deadline: checkpoint.due_in_seconds.map(seconds => now + Duration.from_seconds(seconds)),
@@ -295,6 +306,7 @@ fn take_checkpoint(task: Task, checkpoint: Checkpoint, now: Moment) -> Outcome {
       to_stage: :healthy,
       cause: :checkpoint,
       at: now,
+      run: checkpoint.run,
       sequence: checkpoint.sequence,
     },
   }
@@ -310,6 +322,7 @@ fn clear(task: Task, operator_id: Str, now: Moment) -> Outcome {
       to_stage: :healthy,
       cause: :clear,
       at: now,
+      run: task.run,
       operator_id,
     },
   }
@@ -334,7 +347,8 @@ pub spec fn rank(stage: Stage) -> Int {
 }
 
 spec fn is_newer(checkpoint: Checkpoint, task: Task) -> Bool {
-  not (task.sequence is some(last) and checkpoint.sequence <= last)
+  last = task.sequence else return true
+  checkpoint.run > task.run or (checkpoint.run == task.run and checkpoint.sequence > last)
 }
 
 spec fn is_live(task: Task) -> Bool { task.retired_at is none }
@@ -405,6 +419,28 @@ pub proof fn retired_is_final(task: Task, event: Event, now: Moment) {
 }
 
 // No event reopens a task to a checkpoint that it would have ignored.
-pub proof fn sequence_never_falls(task: Task, event: Event, now: Moment) {
-  claim (handle(task, event, now).task.sequence else -1) >= (task.sequence else -1)
+pub proof fn numbers_never_fall(task: Task, event: Event, now: Moment, stale: Checkpoint) {
+  spec after = handle(task, event, now).task
+  claim if task.sequence is some(last) {
+    after.run >= task.run
+      and after.sequence is some(sequence)
+      and (after.run > task.run or sequence >= last)
+  }
+
+  claim if not is_newer(stale, task) { not is_newer(stale, after) }
+}
+
+// A task that's been restarted is heard, however far its last run had counted.
+pub proof fn restart_is_heard(task: Task, checkpoint: Checkpoint, now: Moment) {
+  require is_live(task), checkpoint.run > task.run
+
+  spec handled = handle(task, :checkpoint(checkpoint), now)
+  claim handled.is_accepted and handled.task.stage == :healthy
+}
+
+// What's left of an earlier run can't make a later one look alive.
+pub proof fn earlier_run_is_ignored(task: Task, checkpoint: Checkpoint, now: Moment) {
+  require task.sequence is not none, checkpoint.run < task.run
+
+  claim handle(task, :checkpoint(checkpoint), now) == handle(task, :deadline_check, now)
 }

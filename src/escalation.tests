@@ -1,7 +1,7 @@
 fn at(seconds: u32) -> Moment { Moment.from_seconds(seconds) }
 
-fn report(sequence: Sequence, due_in_seconds: Seconds? = 60) -> Event {
-  :checkpoint(Checkpoint { sequence, due_in_seconds })
+fn report(sequence: Sequence, due_in_seconds: Seconds? = 60, run: Run = 0) -> Event {
+  :checkpoint(Checkpoint { run, sequence, due_in_seconds })
 }
 
 // Reports once at time 0, with the sequence number 5, and then misses a deadline each minute.
@@ -28,6 +28,7 @@ test "a deadline is missed at its very moment, and not before" {
     to_stage: :warn,
     cause: :missed_deadline,
     at: at(60),
+    run: 0,
     missed_deadline: at(60),
   }
 }
@@ -43,6 +44,14 @@ test "only a newer checkpoint brings a task back, from any stage" {
   back = step(task, report(6, 10), at(250))
   expect back.task == Task { sequence: 6, interval_seconds: 10, deadline: at(260) }
   expect back.change?.cause == :checkpoint and back.change?.sequence == 6
+}
+
+test "a higher run brings a task back at any sequence number, and shuts out the earlier run" {
+  sequence = each(0, 5, 6)
+  back = step(after_misses(each(0, 2, 4)), report(sequence, 10, run: 2), at(250)).task
+  expect back.stage == :healthy and back.deadline == at(260)
+  expect back.run == 2 and back.sequence == sequence
+  expect step(back, report(Int.max_value(), run: each(0, 1)), at(251)) == Outcome { task: back }
 }
 
 test "a clear starts a new deadline, and doesn't let an old checkpoint back in" {

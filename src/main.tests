@@ -141,6 +141,14 @@ test "a checkpoint that makes no sense is refused, and adds no task" {
     expect web.post("/checkpoints", `{"task":"a","sequence":1}`).status() == 400
     both = `{"task":"a","sequence":1,"due_in_seconds":5,"finished":true}`
     expect web.post("/checkpoints", both).status() == 400
+    for fields in [
+      `"run":-1,"due_in_seconds":5`,
+      `"run":9223372036854775808,"due_in_seconds":5`,
+      `"run":1.5,"due_in_seconds":5`,
+    ] {
+      expect web.post("/checkpoints", `{"task":"bad","sequence":1,` + fields + "}").status() == 400
+    }
+
     expect root.get("/tasks").int_at("items.size") == 0
   })
 }
@@ -613,6 +621,80 @@ test "a database from before tasks could be retired opens, with none retired" {
   })
 }
 
+// ## Runs
+
+fn in_run(task: Str, run: Int, sequence: Int) -> json.Writer {
+  json.object().put("task", task).put("run", run).put("sequence", sequence)
+}
+
+fn send(host: TestClient, take body: json.Writer) -> Reply {
+  host.post("/checkpoints", body.finish())
+}
+
+fn report_run(host: TestClient, task: Str, run: Int, sequence: Int, seconds: Int = 600) -> Reply {
+  send(host, in_run(task, run, sequence).put("due_in_seconds", seconds))
+}
+
+fn finish_run(host: TestClient, task: Str, run: Int, sequence: Int) -> Reply {
+  send(host, in_run(task, run, sequence).put("finished", true))
+}
+
+test "a restarted task counts from 1 again, and its earlier run is ignored from then on" {
+  with_server(() => {
+    root = log_in("root")
+    web = new_host(root, "web-1")
+    id = report_run(web, "pump", 1, 500, 3).int_at("task_id")
+    expect becomes_true(8s, () => stage_of(root, id) == "restart")
+    orders = web.get("/orders")
+    expect column(orders, "run") == ["1"] and column(orders, "sequence") == ["500"]
+
+    restarted = report_run(web, "pump", 2, 1)
+    expect is_accepted(restarted) and restarted.int_at("task_id") == id
+    expect stage_of(root, id) == "healthy" and web.get("/orders").int_at("items.size") == 0
+    expect history_of(root, id) == every_miss[..2] + ["checkpoint healthy"]
+    history = root.get("/tasks/{id}/history")
+    expect column(history, "run") == ["1", "1", "2"]
+    expect history.text_at("items.2.from_stage") == "restart"
+    expect history.int_at("items.2.sequence") == 1
+
+    for ignored in [
+      report_run(web, "pump", 1, 501),
+      finish_run(web, "pump", 1, 502),
+      report(web, "pump", 900),
+      report_run(web, "pump", 2, 1),
+    ] {
+      expect not is_accepted(ignored) and ignored.int_at("run") == 2
+      expect ignored.int_at("sequence") == 1
+      expect ignored.json_at("deadline") == restarted.json_at("deadline")
+    }
+
+    expect is_accepted(report_run(web, "pump", 2, 2))
+    shown = root.get("/tasks/{id}")
+    expect shown.int_at("run") == 2 and shown.int_at("sequence") == 2
+  })
+}
+
+test "a new run gets its deadline, even at the sequence number that the last run ended on" {
+  with_server(() => {
+    web = new_host(log_in("root"), "web")
+    _ = report_run(web, "pump", 1, 1, 60)
+    again = report_run(web, "pump", 2, 1, 600)
+    expect is_accepted(again) and again.is_time_near("deadline", 600s)
+  })
+}
+
+test "retiring frees a name from a huge run number" {
+  with_server(() => {
+    root = log_in("root")
+    web = new_host(root, "web")
+    huge = report_run(web, "pump", Int.max_value(), 0)
+    expect huge.int_at("run") == Int.max_value() and not is_accepted(report_run(web, "pump", 1, 1))
+    expect retire(root, huge.int_at("task_id")).int_at("run") == Int.max_value()
+    again = report_run(web, "pump", 1, 1)
+    expect is_accepted(again) and again.int_at("task_id") != huge.int_at("task_id")
+  })
+}
+
 // ## Orders and warnings
 
 test "a host is told each stage of its own task, until that recovers" {
@@ -626,7 +708,7 @@ test "a host is told each stage of its own task, until that recovers" {
     for index, stage in ["warn", "restart", "isolate", "halt"] {
       expect becomes_true(3s, () => stage_of(root, id) == stage)
       order = json.object().put("task_id", id).put("task", "backup").put("stage", stage)
-      expected = order.put("change_number", index + 1).put("sequence", 7).finish()
+      expected = order.put("change_number", index + 1).put("run", 0).put("sequence", 7).finish()
       expect web.get("/orders").json_at("items") == "[{expected}]"
       expect mail.get("/orders").int_at("items.size") == 0
     }
@@ -925,7 +1007,7 @@ fn set_up_host(name: Str) -> Customer {
   root = log_in("root")
   host = new_host(root, name)
   spare = add_key(root, name)
-  running = json.object().put("task", "import of {name}").put("sequence", 0).put("finished", false)
+  running = in_run("import of {name}", 0, 0).put("finished", false)
   expect is_accepted(host.post("/checkpoints", running.put("due_in_seconds", 600).finish()))
   _ = finish(host, "import of {name}", 1)
   _ = add_operator(root, name)
@@ -1074,6 +1156,15 @@ test "the database refuses a retired task that has a deadline, and any change to
     expect not is_saved([move_to("restart", 2), add_miss(2, "warn", "restart")])
     expect not is_saved([add_miss(2, "warn", "restart")])
     expect not is_saved(["delete from task"])
+  })
+}
+
+test "the database refuses a lower run, and a lower sequence number within a run" {
+  with_server(() => {
+    _ = report_run(new_host(log_in("root"), "web"), "backup", 2, 5)
+    expect not is_saved(["update task set run = 1, sequence = 6"])
+    expect not is_saved(["update task set sequence = 4"])
+    expect is_saved(["update task set run = 3, sequence = 4"])
   })
 }
 

@@ -26,11 +26,14 @@ pub fn add_routes(edit router: http.Router<Text>) {
 
 type Paging = owned.Wanted<100>
 
+// A clear's reply is saved under its idempotency key. The defaults are for one that an older build
+// saved.
 data TaskView is Row {
   id: Id<Tasks>,
   host: Text,
   name: Text,
   stage: Stage,
+  run: Int = 0,
   sequence: Int?,
   deadline: Moment?,
   retired_at: Moment?,
@@ -66,6 +69,7 @@ data ChangeView is Json, Row {
   to_stage: Stage,
   cause: Cause,
   at: Moment,
+  run: Int,
   missed_deadline: Moment?,
   sequence: Int?,
   operator: Text?,

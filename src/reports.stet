@@ -7,13 +7,13 @@ import server/db { Page, Tx }
 import server/http { SignedIn }
 import server/owned
 import server/verbs { Verbs }
-import ./escalation { Checkpoint, Seconds, Sequence, Stage }
+import ./escalation { Checkpoint, Run, Seconds, Sequence, Stage }
 import ./ledger
 
 pub fn add_routes(edit router: http.Router<Text>) {
   // These take only a host's key, and no other route takes one.
   router.with(http.Options { caller_kinds: ["device"] }, group => {
-    // The sequence number already makes a retry harmless.
+    // The run and the sequence number already make a retry harmless.
     group.with(ledger.may_wait, slow => slow.write("POST /checkpoints", report_when_free))
     group.read("GET /orders", list_orders)
   })
@@ -25,13 +25,22 @@ type TaskName = Text
 
 data Report is Json {
   task: TaskName,
+  run: Run = 0,
   sequence: Sequence,
   due_in_seconds: Seconds? = none,
   finished: Bool = false,
 }
 
-// The task as it now is, so that a host whose checkpoint was ignored can see what number to beat.
-data Receipt { accepted: Bool, task_id: Int, stage: Stage, sequence: Sequence?, deadline: Moment? }
+// The task as it now is, so that a host whose checkpoint was ignored can see what numbers to beat.
+data Receipt {
+  accepted: Bool,
+  task_id: Int,
+  stage: Stage,
+  run: Run,
+  sequence: Sequence?,
+  deadline: Moment?,
+}
+
 Receipt is Json { writes_null = true }
 
 fn report_when_free(caller: SignedIn<Text>, sent: Report) -> Receipt {
@@ -45,6 +54,7 @@ fn report(caller: SignedIn<Text>, edit tx: Tx, sent: Report) -> Receipt {
   claim before ledger.report(_, host, name, checkpoint) {
     api_keys_sql.lock_device returned host
       and name == sent.task
+      and checkpoint.run == sent.run
       and checkpoint.sequence == sent.sequence
       and checkpoint.due_in_seconds == sent.due_in_seconds
       and (checkpoint.due_in_seconds is none) == sent.finished
@@ -55,6 +65,7 @@ fn report(caller: SignedIn<Text>, edit tx: Tx, sent: Report) -> Receipt {
       result.accepted == reported.is_accepted
         and result.task_id == reported.id
         and result.stage == reported.task.stage
+        and result.run == reported.task.run
         and result.sequence == reported.task.sequence
         and result.deadline == reported.task.deadline
     }
@@ -67,19 +78,25 @@ fn report(caller: SignedIn<Text>, edit tx: Tx, sent: Report) -> Receipt {
     fail error.bad_request("Send either due_in_seconds or \"finished\": true.")
   }
 
-  checkpoint = Checkpoint { sequence: sent.sequence, due_in_seconds: sent.due_in_seconds }
+  checkpoint = Checkpoint {
+    run: sent.run,
+    sequence: sent.sequence,
+    due_in_seconds: sent.due_in_seconds,
+  }
+
   ledger.Reported { id, is_accepted, task } = ledger.report(edit tx, host, sent.task, checkpoint)
   Receipt {
     accepted: is_accepted,
     task_id: id,
     stage: task.stage,
+    run: task.run,
     sequence: task.sequence,
     deadline: task.deadline,
   }
 }
 
 // `change_number` is new for each escalation of a task, so a host can carry each out once.
-data Order { id: Int, name: Text, stage: Stage, change_number: Int, sequence: Sequence? }
+data Order { id: Int, name: Text, stage: Stage, change_number: Int, run: Run, sequence: Sequence? }
 
 Order is Json {
   id as "task_id"
