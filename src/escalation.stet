@@ -19,16 +19,18 @@ pub data Task {
   stage: Stage = :healthy,
   run: Run = 0,                   // of the last checkpoint that was accepted
   sequence: Sequence? = none,     // likewise
+  finished: Bool = false,         // whether it was a finish
   interval_seconds: Seconds = 1,  // the time that it allowed, which each later stage lasts too
-  deadline: Moment? = none,       // none once the task has finished, been halted or been retired
+  deadline: Moment? = none,       // none if it's halted or retired, or a finish named no next run
   retired_at: Moment? = none,
   retired_by_id: Text? = none,
 }
 
 pub Task is Row
 
-// A task's last checkpoint has no `due_in_seconds`.
-pub data Checkpoint { run: Run, sequence: Sequence, due_in_seconds: Seconds? }
+// A finish's `due_in_seconds` is for the next run. Only a finish may leave it out.
+pub data Checkpoint { run: Run, sequence: Sequence, finished: Bool, due_in_seconds: Seconds? }
+  where finished or due_in_seconds is not none
 
 // A clear or a retire has the id of its operator.
 pub type Event = deadline_check | checkpoint(Checkpoint) | clear(Text) | retire(Text)
@@ -77,18 +79,20 @@ fn Task.accepts(self, checkpoint: Checkpoint) -> Bool {
   (checkpoint.run, checkpoint.sequence) > (@run, last)
 }
 
-// A retired or halted task has no deadline, and any other that's in trouble has one.
+// A retired or halted task has no deadline. Any other has one, unless it's healthy and has finished
+// or has yet to report.
 pub fn Task.is_valid(self) -> Bool {
   claim result
     == if is_live(self) {
-      has_finished(self) or (@deadline is none) == (@stage == :halt)
+      (is_idle(self) and (@finished or @sequence is none))
+        or (@deadline is none) == (@stage == :halt)
     } else {
       @deadline is none
     }
 
   if @is_retired() { return @deadline is none }
   match @stage {
-    :healthy => true
+    :healthy => @deadline is not none or @finished or @sequence is none
     :warn | :restart | :isolate => @deadline is not none
     :halt => @deadline is none
   }
@@ -121,6 +125,7 @@ pub fn handle(task: Task, event: Event, now: Moment) -> Handled {
   claim if result.is_accepted and event is :checkpoint(checkpoint) {
     after.run == checkpoint.run
       and after.sequence == checkpoint.sequence
+      and after.finished == checkpoint.finished
       and if checkpoint.due_in_seconds is some(seconds) {
         after.deadline == now + Duration.from_seconds(seconds) and after.interval_seconds == seconds
       } else {
@@ -163,7 +168,7 @@ pub fn handle(task: Task, event: Event, now: Moment) -> Handled {
     if result.miss is none and result.recovery is none {
       after == task
     } else {
-      after.interval_seconds == task.interval_seconds
+      after == Task { ..task, stage: after.stage, deadline: after.deadline }
         and if after.stage == :halt {
           after.deadline is none
         } else {
@@ -195,7 +200,7 @@ fn step(task: Task, event: Event, now: Moment) -> Outcome {
   claim if is_missed and task.stage != :halt { rank(after.stage) == rank(task.stage) + 1 }
   claim if rank(after.stage) > rank(task.stage) { is_missed }
 
-  // A check leaves a task alone if it's on time, has finished or has been halted.
+  // A check leaves a task alone if it's on time, has no deadline or has been halted.
   claim if event is :deadline_check and (not is_missed or task.stage == :halt) { after == task }
 
   // Each stage lasts as long as the last checkpoint allowed.
@@ -209,6 +214,7 @@ fn step(task: Task, event: Event, now: Moment) -> Outcome {
     after.stage == :healthy
       and after.run == checkpoint.run
       and after.sequence == checkpoint.sequence
+      and after.finished == checkpoint.finished
       and if checkpoint.due_in_seconds is some(seconds) {
         after.deadline == now + Duration.from_seconds(seconds) and after.interval_seconds == seconds
       } else {
@@ -241,15 +247,17 @@ fn step(task: Task, event: Event, now: Moment) -> Outcome {
       }
   }
 
-  // A task never drops out of sight, unless it's halted or retired, or says that it has finished.
+  // A task never drops out of sight, unless it's halted or retired, or finishes with no next run.
   claim if task.deadline is not none and after.deadline is none {
     after.stage == :halt
       or event is :retire(_)
-      or (event is :checkpoint(checkpoint) and checkpoint.due_in_seconds is none)
+      or (event is :checkpoint(checkpoint)
+        and checkpoint.finished
+        and checkpoint.due_in_seconds is none)
   }
 
-  // Only its own checkpoint or a retire changes a task that has finished.
-  claim if has_finished(task) and after != task { event is :checkpoint(_) | :retire(_) }
+  // Only its own checkpoint or a retire changes a task that has finished with no next run.
+  claim if is_idle(task) and after != task { event is :checkpoint(_) | :retire(_) }
 
   claim if task.is_valid() { after.is_valid() }
 
@@ -294,6 +302,7 @@ fn take_checkpoint(task: Task, checkpoint: Checkpoint, now: Moment) -> Outcome {
     stage: :healthy,
     run: checkpoint.run,
     sequence: checkpoint.sequence,
+    finished: checkpoint.finished,
     interval_seconds: checkpoint.due_in_seconds else task.interval_seconds,
     deadline: checkpoint.due_in_seconds.map(seconds => now + Duration.from_seconds(seconds)),
   }
@@ -353,7 +362,8 @@ spec fn is_newer(checkpoint: Checkpoint, task: Task) -> Bool {
 
 spec fn is_live(task: Task) -> Bool { task.retired_at is none }
 
-spec fn has_finished(task: Task) -> Bool { task.stage == :healthy and task.deadline is none }
+// It has finished with no next run, or has yet to report.
+spec fn is_idle(task: Task) -> Bool { task.stage == :healthy and task.deadline is none }
 
 // Returns the rank of the stage that a history leads to, going only by its causes.
 pub spec fn replay(history: [Change]) -> Int {
@@ -402,12 +412,13 @@ pub proof fn ignored_is_harmless(task: Task, checkpoint: Checkpoint, now: Moment
   claim if not handled.is_accepted { handled == handle(task, :deadline_check, now) }
 }
 
-// Nothing that an operator or the job does can get a task that has finished restarted.
+// Nothing that an operator or the job does can get a task restarted, if it has finished with no
+// next run.
 pub proof fn finished_is_left_alone(task: Task, event: Event, now: Moment) {
-  require has_finished(task), event is not :checkpoint(_)
+  require is_idle(task), event is not :checkpoint(_)
 
   spec handled = handle(task, event, now)
-  claim has_finished(handled.task) and handled == Handled { task: handled.task, miss: none }
+  claim is_idle(handled.task) and handled == Handled { task: handled.task, miss: none }
   claim if event is not :retire(_) { handled.task == task }
 }
 

@@ -1,7 +1,7 @@
 fn at(seconds: u32) -> Moment { Moment.from_seconds(seconds) }
 
 fn report(sequence: Sequence, due_in_seconds: Seconds? = 60, run: Run = 0) -> Event {
-  :checkpoint(Checkpoint { run, sequence, due_in_seconds })
+  :checkpoint(Checkpoint { run, sequence, finished: due_in_seconds is none, due_in_seconds })
 }
 
 // Reports once at time 0, with the sequence number 5, and then misses a deadline each minute.
@@ -70,6 +70,15 @@ test "a task that has finished is left alone until it reports again" {
   expect finished.stage == :healthy and finished.deadline is none
   expect step(finished, :deadline_check, at(100_000_000)) == Outcome { task: finished }
   expect step(finished, report(7), at(200)).task.deadline == at(260)
+}
+
+test "a finish that names its next run is escalated and cleared with that as the time allowed" {
+  finish = Checkpoint { run: 0, sequence: 6, finished: true, due_in_seconds: 900 }
+  waiting = step(after_misses(each(0, 2)), :checkpoint(finish), at(130)).task
+  expect waiting.stage == :healthy and waiting.finished and waiting.deadline == at(1_030)
+  warned = step(waiting, :deadline_check, at(1_030)).task
+  expect warned == Task { ..waiting, stage: :warn, deadline: at(1_930) }
+  expect step(warned, :clear("ann"), at(1_100)).task == Task { ..waiting, deadline: at(2_000) }
 }
 
 test "a clear at the very moment of the last deadline records the halt, and then undoes it" {

@@ -145,6 +145,11 @@ test "a checkpoint that makes no sense is refused, and adds no task" {
       `"run":-1,"due_in_seconds":5`,
       `"run":9223372036854775808,"due_in_seconds":5`,
       `"run":1.5,"due_in_seconds":5`,
+      `"due_in_seconds":5,"next_run_in_seconds":5`,
+      `"next_run_in_seconds":5`,
+      `"finished":true,"due_in_seconds":5,"next_run_in_seconds":5`,
+      `"finished":true,"next_run_in_seconds":0`,
+      `"finished":true,"next_run_in_seconds":31622401`,
     ] {
       expect web.post("/checkpoints", `{"task":"bad","sequence":1,` + fields + "}").status() == 400
     }
@@ -695,6 +700,72 @@ test "retiring frees a name from a huge run number" {
   })
 }
 
+fn is_finished(reply: Reply) -> Bool { json.decode<Bool>(reply.json_at("finished")) }
+
+test "a next run that never starts is escalated and cleared like any other deadline" {
+  with_server(() => {
+    root = log_in("root")
+    web = new_host(root, "web")
+    expect not is_finished(report_run(web, "nightly", 10, 1))
+    done = send(web, in_run("nightly", 10, 2).put("finished", true).put("next_run_in_seconds", 6))
+    id = done.int_at("task_id")
+    expect is_finished(done) and done.is_time_near("deadline", 6s)
+    expect is_finished(report_run(web, "nightly", 10, 1))  // It's ignored.
+
+    expect becomes_true(8s, () => stage_of(root, id) == "warn")
+    warned = root.get("/tasks/{id}")
+    expect time_at(warned, "deadline")
+      == time_at(root.get("/tasks/{id}/history"), "items.0.at") + 6s
+    expect is_finished(warned) and column(web.get("/orders"), "finished") == ["true"]
+
+    keyed = root.with_header("idempotency-key", "once")
+    cleared = clear(keyed, id)
+    expect is_finished(cleared) and clear(keyed, id).body == cleared.body
+    expect not is_finished(report_run(web, "nightly", 11, 1))
+    expect history_of(root, id) == ["missed_deadline warn", "clear healthy"]
+  })
+}
+
+// The last has a stage that its history doesn't lead to, as after a bad restore.
+const rows_from_before_runs: List<Sql> = [
+  "insert into host (name) values ('web')",
+  "alter table task disable trigger user",
+  "alter table stage_change disable trigger user",
+  """
+    insert into task (host, name, stage, sequence, interval_seconds, deadline, change_count, retired_at, retired_by_id)
+    values
+      ('web', 'warned', 'warn', 7, 7200, now() + interval '2 hours', 1, null, null),
+      ('web', 'finished', 'healthy', 9, 600, null, 0, null, null),
+      ('web', 'retired', 'healthy', 3, 600, null, 0, now(), 'someone'),
+      ('web', 'stuck', 'healthy', 3, 600, null, 1, null, null)
+    """,
+  """
+    insert into stage_change (task_id, number, from_stage, to_stage, cause, at, missed_deadline)
+    values (1, 1, 'healthy', 'warn', 'missed_deadline', now(), now())
+    """,
+  "alter table task enable trigger user",
+  "alter table stage_change enable trigger user",
+]
+
+test "a database from before there were runs opens, with each task in run 0" {
+  steps = database.Migrations.steps[..28]
+  test_db.run(main, steps, settings: first_admin, inserts: rows_from_before_runs, () => {
+    root = log_in("root")
+    web = with_key("web", add_key(root, "web"))
+    for i, finished in [false, true, false] {
+      shown = root.get("/tasks/{i + 1}")
+      expect shown.int_at("run") == 0 and is_finished(shown) == finished
+    }
+
+    expect column(root.get("/tasks/1/history"), "run") == ["0"]
+    expect not is_accepted(report(web, "warned", 7)) and is_accepted(report(web, "warned", 8))
+    expect is_accepted(report_run(web, "finished", 1, 1))
+
+    // The database's rules are back on.
+    expect not is_saved(["update task set sequence = 6 where id = 1"])
+  })
+}
+
 // ## Orders and warnings
 
 test "a host is told each stage of its own task, until that recovers" {
@@ -708,8 +779,8 @@ test "a host is told each stage of its own task, until that recovers" {
     for index, stage in ["warn", "restart", "isolate", "halt"] {
       expect becomes_true(3s, () => stage_of(root, id) == stage)
       order = json.object().put("task_id", id).put("task", "backup").put("stage", stage)
-      expected = order.put("change_number", index + 1).put("run", 0).put("sequence", 7).finish()
-      expect web.get("/orders").json_at("items") == "[{expected}]"
+      expected = order.put("change_number", index + 1).put("run", 0).put("sequence", 7)
+      expect web.get("/orders").json_at("items") == "[{expected.put("finished", false).finish()}]"
       expect mail.get("/orders").int_at("items.size") == 0
     }
 
@@ -1009,7 +1080,8 @@ fn set_up_host(name: Str) -> Customer {
   spare = add_key(root, name)
   running = in_run("import of {name}", 0, 0).put("finished", false)
   expect is_accepted(host.post("/checkpoints", running.put("due_in_seconds", 600).finish()))
-  _ = finish(host, "import of {name}", 1)
+  done = in_run("import of {name}", 0, 1).put("finished", true)
+  expect is_accepted(send(host, done.put("next_run_in_seconds", 31_622_400)))
   _ = add_operator(root, name)
   expect change_password(log_in(name), password_of(name), "a better one").status() == 200
   id = report(host, "backup of {name}", 1, 7_200).int_at("task_id")
@@ -1107,7 +1179,11 @@ test "the database refuses a write that would end a watch, or begin one for a fi
     expect not is_saved(["update task set deadline = now() where id = 2"])
     expect not is_saved(["delete from task where id = 1"])
 
-    expect is_saved(["update task set deadline = null, sequence = 6 where id = 1"])
+    expect not is_saved(["update task set deadline = null, sequence = 6 where id = 1"])
+    expect not is_saved(["update task set deadline = null, finished = true where id = 1"])
+    expect not is_saved(["update task set finished = false where id = 2"])
+
+    expect is_saved(["update task set deadline = null, sequence = 6, finished = true where id = 1"])
     expect is_saved(["update task set deadline = now() + interval '1 hour', sequence = 7"])
 
     // A clear has to leave a deadline.

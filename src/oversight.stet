@@ -35,6 +35,7 @@ data TaskView is Row {
   stage: Stage,
   run: Int = 0,
   sequence: Int?,
+  finished: Bool = false,
   deadline: Moment?,
   retired_at: Moment?,
   retired_by: Text?,
@@ -92,10 +93,16 @@ fn clear_once(operator: SignedIn<Text>, request: Request, id: Int) -> TaskView {
   if sent == "" { fail error.bad_request("An Idempotency-Key can't be empty.") }
   key = sent.map(text => repeats.key(request, operator.id, text, id))
   match ledger.when_free(tx => tx.once(key, same => clear_task(operator, edit same, id))) {
-    :first(task) | :repeat(task) => task
+    :first(task) => task
+    :repeat(task) => as_repeated(task)
     :different => fail error.conflict("That key was for another request.", code: "key_reused")
     :running => fail repeats.still_running()
   }
+}
+
+// An older build saved no `finished`. But after a clear, only a finished task has no deadline.
+fn as_repeated(take saved: TaskView) -> TaskView {
+  TaskView { ..saved, finished: saved.finished or saved.deadline is none }
 }
 
 fn clear_task(operator: SignedIn<Text>, edit tx: Tx, id: Int) -> TaskView {

@@ -29,6 +29,7 @@ data Report is Json {
   sequence: Sequence,
   due_in_seconds: Seconds? = none,
   finished: Bool = false,
+  next_run_in_seconds: Seconds? = none,
 }
 
 // The task as it now is, so that a host whose checkpoint was ignored can see what numbers to beat.
@@ -38,6 +39,7 @@ data Receipt {
   stage: Stage,
   run: Run,
   sequence: Sequence?,
+  finished: Bool,
   deadline: Moment?,
 }
 
@@ -56,8 +58,14 @@ fn report(caller: SignedIn<Text>, edit tx: Tx, sent: Report) -> Receipt {
       and name == sent.task
       and checkpoint.run == sent.run
       and checkpoint.sequence == sent.sequence
-      and checkpoint.due_in_seconds == sent.due_in_seconds
-      and (checkpoint.due_in_seconds is none) == sent.finished
+      and checkpoint.finished == sent.finished
+      and if sent.finished {
+        checkpoint.due_in_seconds == sent.next_run_in_seconds and sent.due_in_seconds is none
+      } else {
+        checkpoint.due_in_seconds == sent.due_in_seconds
+          and sent.due_in_seconds is not none
+          and sent.next_run_in_seconds is none
+      }
   }
 
   claim if succeeds {
@@ -67,6 +75,7 @@ fn report(caller: SignedIn<Text>, edit tx: Tx, sent: Report) -> Receipt {
         and result.stage == reported.task.stage
         and result.run == reported.task.run
         and result.sequence == reported.task.sequence
+        and result.finished == reported.task.finished
         and result.deadline == reported.task.deadline
     }
   }
@@ -78,10 +87,15 @@ fn report(caller: SignedIn<Text>, edit tx: Tx, sent: Report) -> Receipt {
     fail error.bad_request("Send either due_in_seconds or \"finished\": true.")
   }
 
+  if sent.next_run_in_seconds is not none and not sent.finished {
+    fail error.bad_request("Send next_run_in_seconds only with \"finished\": true.")
+  }
+
   checkpoint = Checkpoint {
     run: sent.run,
     sequence: sent.sequence,
-    due_in_seconds: sent.due_in_seconds,
+    finished: sent.finished,
+    due_in_seconds: sent.due_in_seconds else sent.next_run_in_seconds,
   }
 
   ledger.Reported { id, is_accepted, task } = ledger.report(edit tx, host, sent.task, checkpoint)
@@ -91,12 +105,21 @@ fn report(caller: SignedIn<Text>, edit tx: Tx, sent: Report) -> Receipt {
     stage: task.stage,
     run: task.run,
     sequence: task.sequence,
+    finished: task.finished,
     deadline: task.deadline,
   }
 }
 
 // `change_number` is new for each escalation of a task, so a host can carry each out once.
-data Order { id: Int, name: Text, stage: Stage, change_number: Int, run: Run, sequence: Sequence? }
+data Order {
+  id: Int,
+  name: Text,
+  stage: Stage,
+  change_number: Int,
+  run: Run,
+  sequence: Sequence?,
+  finished: Bool,
+}
 
 Order is Json {
   id as "task_id"
