@@ -210,5 +210,9 @@ pub Migrations is db.Schema {
           deadline is not null or finished or stage = 'halt' or retired_at is not null or sequence is null)
         """,
     ),
+    db.step(
+      "add_stage_seconds",
+      "alter table task add column stage_seconds bigint check (stage_seconds between 1 and 31622400)",
+    ),
   ]
 }

@@ -17,11 +17,12 @@ pub type Seconds = Int where 1 <= it <= 31_622_400
 // The defaults are those of a task that has yet to report.
 pub data Task {
   stage: Stage = :healthy,
-  run: Run = 0,                   // of the last checkpoint that was accepted
-  sequence: Sequence? = none,     // likewise
-  finished: Bool = false,         // whether it was a finish
-  interval_seconds: Seconds = 1,  // the time that it allowed, which each later stage lasts too
-  deadline: Moment? = none,       // none if it's halted or retired, or a finish named no next run
+  run: Run = 0,                    // of the last checkpoint that was accepted
+  sequence: Sequence? = none,      // likewise
+  finished: Bool = false,          // whether it was a finish
+  interval_seconds: Seconds = 1,   // the time that it allowed
+  stage_seconds: Seconds? = none,  // how long it said that a stage lasts, if not that same time
+  deadline: Moment? = none,        // none if it's halted or retired, or a finish named no next run
   retired_at: Moment? = none,
   retired_by_id: Text? = none,
 }
@@ -29,8 +30,13 @@ pub data Task {
 pub Task is Row
 
 // A finish's `due_in_seconds` is for the next run. Only a finish may leave it out.
-pub data Checkpoint { run: Run, sequence: Sequence, finished: Bool, due_in_seconds: Seconds? }
-  where finished or due_in_seconds is not none
+pub data Checkpoint {
+  run: Run,
+  sequence: Sequence,
+  finished: Bool,
+  due_in_seconds: Seconds?,
+  stage_seconds: Seconds? = none,
+} where finished or due_in_seconds is not none
 
 // A clear or a retire has the id of its operator.
 pub type Event = deadline_check | checkpoint(Checkpoint) | clear(Text) | retire(Text)
@@ -126,6 +132,7 @@ pub fn handle(task: Task, event: Event, now: Moment) -> Handled {
     after.run == checkpoint.run
       and after.sequence == checkpoint.sequence
       and after.finished == checkpoint.finished
+      and after.stage_seconds == checkpoint.stage_seconds
       and if checkpoint.due_in_seconds is some(seconds) {
         after.deadline == now + Duration.from_seconds(seconds) and after.interval_seconds == seconds
       } else {
@@ -163,7 +170,7 @@ pub fn handle(task: Task, event: Event, now: Moment) -> Handled {
   }
 
   // Apart from that and an accepted checkpoint, only a stage change alters a task. It's then
-  // watched for as long as its last checkpoint allowed, unless it's been halted.
+  // watched for as long as its last checkpoint allowed at that stage, unless it's been halted.
   claim if not result.is_accepted and event is not :retire(_) {
     if result.miss is none and result.recovery is none {
       after == task
@@ -172,7 +179,7 @@ pub fn handle(task: Task, event: Event, now: Moment) -> Handled {
         and if after.stage == :halt {
           after.deadline is none
         } else {
-          after.deadline == now + Duration.from_seconds(task.interval_seconds)
+          after.deadline == now + time_allowed(task, after.stage)
         }
     }
   }
@@ -203,10 +210,13 @@ fn step(task: Task, event: Event, now: Moment) -> Outcome {
   // A check leaves a task alone if it's on time, has no deadline or has been halted.
   claim if event is :deadline_check and (not is_missed or task.stage == :halt) { after == task }
 
-  // Each stage lasts as long as the last checkpoint allowed.
-  claim if event is not :checkpoint(_) { after.interval_seconds == task.interval_seconds }
+  // Each stage lasts as long as the last checkpoint allowed for it.
+  claim if event is not :checkpoint(_) {
+    after.interval_seconds == task.interval_seconds and after.stage_seconds == task.stage_seconds
+  }
+
   claim if event is :deadline_check | :clear(_) and after != task and after.stage != :halt {
-    after.deadline == now + Duration.from_seconds(task.interval_seconds)
+    after.deadline == now + time_allowed(task, after.stage)
   }
 
   // A new checkpoint or a clear returns a task to healthy, and nothing else moves it back.
@@ -215,6 +225,7 @@ fn step(task: Task, event: Event, now: Moment) -> Outcome {
       and after.run == checkpoint.run
       and after.sequence == checkpoint.sequence
       and after.finished == checkpoint.finished
+      and after.stage_seconds == checkpoint.stage_seconds
       and if checkpoint.due_in_seconds is some(seconds) {
         after.deadline == now + Duration.from_seconds(seconds) and after.interval_seconds == seconds
       } else {
@@ -279,7 +290,7 @@ fn check_deadline(task: Task, now: Moment) -> Outcome {
   deadline: Moment? = if stage == :halt {
     none
   } else {
-    now + Duration.from_seconds(task.interval_seconds)
+    now + Duration.from_seconds(task.stage_seconds else task.interval_seconds)
   }
 
   Outcome {
@@ -304,6 +315,7 @@ fn take_checkpoint(task: Task, checkpoint: Checkpoint, now: Moment) -> Outcome {
     sequence: checkpoint.sequence,
     finished: checkpoint.finished,
     interval_seconds: checkpoint.due_in_seconds else task.interval_seconds,
+    stage_seconds: checkpoint.stage_seconds,
     deadline: checkpoint.due_in_seconds.map(seconds => now + Duration.from_seconds(seconds)),
   }
 
@@ -360,6 +372,14 @@ spec fn is_newer(checkpoint: Checkpoint, task: Task) -> Bool {
   checkpoint.run > task.run or (checkpoint.run == task.run and checkpoint.sequence > last)
 }
 
+spec fn time_allowed(task: Task, stage: Stage) -> Duration {
+  if stage is :warn | :restart | :isolate and task.stage_seconds is some(seconds) {
+    Duration.from_seconds(seconds)
+  } else {
+    Duration.from_seconds(task.interval_seconds)
+  }
+}
+
 spec fn is_live(task: Task) -> Bool { task.retired_at is none }
 
 // It has finished with no next run, or has yet to report.
@@ -387,12 +407,13 @@ pub proof fn history_replays(task: Task, history: [Change], event: Event, now: M
 }
 
 // However late an event comes, and however many copies of the server there are, a task that has
-// reported, or been escalated or cleared, gets all the time that its last checkpoint allowed.
+// reported, or been escalated or cleared, gets all the time that its last checkpoint allowed at
+// that stage.
 pub proof fn never_rushed(task: Task, event: Event, now: Moment, next: Event, again: Moment) {
   require now < Moment.from_seconds(253_402_300_800)  // the year 10000
 
   spec first = handle(task, event, now).task
-  claim if first != task and again - now < Duration.from_seconds(first.interval_seconds) {
+  claim if first != task and again - now < time_allowed(first, first.stage) {
     handle(first, next, again).miss is none
   }
 }

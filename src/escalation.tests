@@ -81,6 +81,18 @@ test "a finish that names its next run is escalated and cleared with that as the
   expect step(warned, :clear("ann"), at(1_100)).task == Task { ..waiting, deadline: at(2_000) }
 }
 
+test "a stage's own length outlasts a clear, and only an accepted checkpoint replaces it" {
+  slow = Checkpoint { run: 0, sequence: 5, finished: false, due_in_seconds: 1, stage_seconds: 600 }
+  warned = step(step(Task {}, :checkpoint(slow), at(0)).task, :deadline_check, at(1)).task
+  expect warned.deadline == at(601)
+
+  cleared = step(warned, :clear("ann"), at(10)).task
+  expect cleared.deadline == at(11)
+  expect handle(cleared, report(5), at(11)).task.deadline == at(611)
+  expect step(step(warned, report(6, 2), at(10)).task, :deadline_check, at(12)).task.deadline
+    == at(14)
+}
+
 test "a clear at the very moment of the last deadline records the halt, and then undoes it" {
   handled = handle(after_misses(3), :clear("ann"), at(240))
   expect handled.miss?.to_stage == :halt and handled.recovery?.from_stage == :halt

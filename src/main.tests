@@ -150,6 +150,10 @@ test "a checkpoint that makes no sense is refused, and adds no task" {
       `"finished":true,"due_in_seconds":5,"next_run_in_seconds":5`,
       `"finished":true,"next_run_in_seconds":0`,
       `"finished":true,"next_run_in_seconds":31622401`,
+      `"due_in_seconds":5,"stage_seconds":0`,
+      `"due_in_seconds":5,"stage_seconds":31622401`,
+      `"finished":true,"stage_seconds":5`,
+      `"stage_seconds":5`,
     ] {
       expect web.post("/checkpoints", `{"task":"bad","sequence":1,` + fields + "}").status() == 400
     }
@@ -726,6 +730,61 @@ test "a next run that never starts is escalated and cleared like any other deadl
   })
 }
 
+test "a nightly job that never starts is halted within seconds, and a clear gives it the night" {
+  with_server(() => {
+    root = log_in("root")
+    web = new_host(root, "web-2")
+    id = report_run(web, "nightly", 10, 1).int_at("task_id")
+    body = in_run("nightly", 10, 40).put("finished", true).put("next_run_in_seconds", 6)
+    done = send(web, body.put("stage_seconds", 2))
+    expect done.text_at("stage") == "healthy" and is_finished(done)
+    expect done.is_time_near("deadline", 6s)
+
+    expect becomes_true(15s, () => stage_of(root, id) == "halt")
+    misses = root.get("/tasks/{id}/history")
+    expect misses.json_at("items.0.missed_deadline") == done.json_at("deadline")
+    for i in 0..3 {
+      expect time_at(misses, "items.{i + 1}.missed_deadline")
+        == time_at(misses, "items.{i}.at") + 2s
+    }
+
+    orders = web.get("/orders")
+    expect column(orders, "run") == ["10"] and column(orders, "finished") == ["true"]
+
+    cleared = clear(root, id)
+    expect cleared.text_at("stage") == "healthy" and is_finished(cleared)
+    expect time_at(cleared, "deadline")
+      == time_at(root.get("/tasks/{id}/history"), "items.4.at") + 6s
+
+    last = finish_run(web, "nightly", 11, 0)
+    expect is_accepted(last) and last.json_at("deadline") == "null"
+    wait(10s)
+    expect stage_of(root, id) == "healthy"
+    expect column(root.get("/tasks/{id}/history"), "run") == ["10", "10", "10", "10", "10"]
+  })
+}
+
+test "a checkpoint that leaves out a stage's length ends it, and a late new run counts the miss" {
+  with_server(() => {
+    root = log_in("root")
+    web = new_host(root, "web-1")
+    body = in_run("slow", 1, 1).put("due_in_seconds", 1).put("stage_seconds", 600)
+    id = send(web, body).int_at("task_id")
+    expect becomes_true(3s, () => stage_of(root, id) == "warn")
+    warned_at = time_at(root.get("/tasks/{id}/history"), "items.0.at")
+    expect time_at(root.get("/tasks/{id}"), "deadline") == warned_at + 600s
+
+    expect is_accepted(report_run(web, "slow", 1, 2, 1))
+    move_clock(2s)
+    expect stage_of(root, id) == "healthy"  // The job hasn't noticed yet.
+    expect is_accepted(report_run(web, "slow", 2, 0, 1))
+    recovery: List<Text> = ["missed_deadline warn", "checkpoint healthy"]
+    expect history_of(root, id) == recovery + recovery
+    expect column(root.get("/tasks/{id}/history"), "run") == ["1", "1", "1", "2"]
+    expect becomes_true(10s, () => stage_of(root, id) == "halt")
+  })
+}
+
 // The last has a stage that its history doesn't lead to, as after a bad restore.
 const rows_from_before_runs: List<Sql> = [
   "insert into host (name) values ('web')",
@@ -1080,7 +1139,7 @@ fn set_up_host(name: Str) -> Customer {
   spare = add_key(root, name)
   running = in_run("import of {name}", 0, 0).put("finished", false)
   expect is_accepted(host.post("/checkpoints", running.put("due_in_seconds", 600).finish()))
-  done = in_run("import of {name}", 0, 1).put("finished", true)
+  done = in_run("import of {name}", 0, 1).put("finished", true).put("stage_seconds", 600)
   expect is_accepted(send(host, done.put("next_run_in_seconds", 31_622_400)))
   _ = add_operator(root, name)
   expect change_password(log_in(name), password_of(name), "a better one").status() == 200

@@ -30,6 +30,7 @@ data Report is Json {
   due_in_seconds: Seconds? = none,
   finished: Bool = false,
   next_run_in_seconds: Seconds? = none,
+  stage_seconds: Seconds? = none,
 }
 
 // The task as it now is, so that a host whose checkpoint was ignored can see what numbers to beat.
@@ -59,6 +60,8 @@ fn report(caller: SignedIn<Text>, edit tx: Tx, sent: Report) -> Receipt {
       and checkpoint.run == sent.run
       and checkpoint.sequence == sent.sequence
       and checkpoint.finished == sent.finished
+      and checkpoint.stage_seconds == sent.stage_seconds
+      and (checkpoint.stage_seconds is none or checkpoint.due_in_seconds is not none)
       and if sent.finished {
         checkpoint.due_in_seconds == sent.next_run_in_seconds and sent.due_in_seconds is none
       } else {
@@ -91,11 +94,17 @@ fn report(caller: SignedIn<Text>, edit tx: Tx, sent: Report) -> Receipt {
     fail error.bad_request("Send next_run_in_seconds only with \"finished\": true.")
   }
 
+  due_in_seconds = sent.due_in_seconds else sent.next_run_in_seconds
+  if sent.stage_seconds is not none and due_in_seconds is none {
+    fail error.bad_request("Send stage_seconds only with due_in_seconds or next_run_in_seconds.")
+  }
+
   checkpoint = Checkpoint {
     run: sent.run,
     sequence: sent.sequence,
     finished: sent.finished,
-    due_in_seconds: sent.due_in_seconds else sent.next_run_in_seconds,
+    due_in_seconds,
+    stage_seconds: sent.stage_seconds,
   }
 
   ledger.Reported { id, is_accepted, task } = ledger.report(edit tx, host, sent.task, checkpoint)
