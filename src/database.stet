@@ -214,5 +214,44 @@ pub Migrations is db.Schema {
       "add_stage_seconds",
       "alter table task add column stage_seconds bigint check (stage_seconds between 1 and 31622400)",
     ),
+
+    // A task's latest run is in its own row, so a checkpoint within a run writes no other. The run
+    // moves to past_run when a higher one begins, and never changes again.
+    db.step(
+      "add_run_times",
+      """
+        alter table task
+          add column run_started_at timestamptz,
+          add column finished_at timestamptz check (finished_at is null or finished)
+        """,
+    ),
+    db.step(
+      "create_past_run",
+      """
+        create table past_run (
+          task_id bigint not null references task,
+          run bigint not null check (run >= 0),
+          sequence bigint not null check (sequence >= 0),
+          started_at timestamptz,
+          ending text not null check (ending in ('finished', 'replaced')),
+          ended_at timestamptz check (ended_at is not null or ending = 'finished'),
+          primary key (task_id, run))
+        """,
+    ),
+    db_rules.on_update(
+      "run_is_recorded",
+      "task",
+      """
+        new.run = old.run or old.sequence is null or exists (
+          select 1 from past_run where task_id = old.id and run = old.run and sequence = old.sequence)
+        """,
+    ),
+    db_rules.on_insert(
+      "past_run_is_earlier",
+      "past_run",
+      "new.run < (select run from task where id = new.task_id)",
+    ),
+    db_rules.on_update("past_run_is_final", "past_run", "false"),
+    db_rules.on_delete("past_run_is_kept", "past_run", "false"),
   ]
 }

@@ -17,12 +17,14 @@ pub type Seconds = Int where 1 <= it <= 31_622_400
 // The defaults are those of a task that has yet to report.
 pub data Task {
   stage: Stage = :healthy,
-  run: Run = 0,                    // of the last checkpoint that was accepted
-  sequence: Sequence? = none,      // likewise
-  finished: Bool = false,          // whether it was a finish
-  interval_seconds: Seconds = 1,   // the time that it allowed
+  run: Run = 0,  // of the last checkpoint that was accepted
+  sequence: Sequence? = none,  // likewise
+  finished: Bool = false,  // whether it was a finish
+  interval_seconds: Seconds = 1,  // the time that it allowed
   stage_seconds: Seconds? = none,  // how long it said that a stage lasts, if not that same time
-  deadline: Moment? = none,        // none if it's halted or retired, or a finish named no next run
+  deadline: Moment? = none,  // none if it's halted or retired, or a finish named no next run
+  run_started_at: Moment? = none,  // none if an older build began the run
+  finished_at: Moment? = none,  // none unless it has finished, or if an older build took the finish
   retired_at: Moment? = none,
   retired_by_id: Text? = none,
 }
@@ -59,10 +61,31 @@ pub data Change {
 
 pub Change is Row
 
+pub type Ending = finished | replaced | retired
+pub Ending is Json
+pub Ending is Row
+
+// The record of a run that a higher one has followed. Until then, the Task has all of it.
+pub data PastRun {
+  run: Run,
+  sequence: Sequence,
+  started_at: Moment?,
+  ending: Ending,
+  ended_at: Moment?,
+}
+
+pub PastRun is Row
+
 pub data Outcome { task: Task, change: Change? = none }
 
 // What a request or a check comes to. The history gets `miss` first, and then `recovery`.
-pub data Handled { task: Task, miss: Change?, recovery: Change? = none, is_accepted: Bool = false }
+pub data Handled {
+  task: Task,
+  miss: Change?,
+  recovery: Change? = none,
+  is_accepted: Bool = false,
+  past_run: PastRun? = none,
+}
 
 table next_stage(stage: Stage) -> Stage? {
   :healthy => :warn
@@ -140,6 +163,31 @@ pub fn handle(task: Task, event: Event, now: Moment) -> Handled {
       }
   }
 
+  // A run starts with its first accepted checkpoint, and is finished as of its last, or not at all.
+  claim if result.is_accepted {
+    after.run_started_at
+        == (if task.sequence is none or after.run != task.run {
+          some(now)
+        } else {
+          task.run_started_at
+        })
+      and after.finished_at == (if after.finished { some(now) } else { none })
+  }
+
+  // A run is put on record just when the task leaves it, as it stood then.
+  claim (result.past_run is not none) == (task.sequence is not none and after.run != task.run)
+  claim if result.past_run is some(past) {
+    past.run == task.run
+      and past.run < after.run
+      and task.sequence == past.sequence
+      and past.started_at == task.run_started_at
+      and if task.finished {
+        past.ending == :finished and past.ended_at == task.finished_at
+      } else {
+        past.ending == :replaced and past.ended_at == after.run_started_at
+      }
+  }
+
   // An accepted checkpoint or a clear returns a task to healthy, and nothing else does.
   claim rank(after.stage) == if is_recovery { 0 } else { reached }
   claim (result.recovery is not none) == (is_recovery and reached > 0)
@@ -194,6 +242,18 @@ pub fn handle(task: Task, event: Event, now: Moment) -> Handled {
     miss: checked.change,
     recovery: stepped.change,
     is_accepted: event is :checkpoint(checkpoint) and checked.task.accepts(checkpoint),
+    past_run: if stepped.task.run > task.run { task.as_past_run(now) } else { none },
+  }
+}
+
+// Returns the record of the task's run as a higher one begins, or none if it has yet to report.
+fn Task.as_past_run(self, now: Moment) -> PastRun? {
+  PastRun {
+    run: @run,
+    sequence: try @sequence,
+    started_at: @run_started_at,
+    ending: if @finished { :finished } else { :replaced },
+    ended_at: if @finished { @finished_at } else { now },
   }
 }
 
@@ -308,6 +368,7 @@ fn check_deadline(task: Task, now: Moment) -> Outcome {
 
 fn take_checkpoint(task: Task, checkpoint: Checkpoint, now: Moment) -> Outcome {
   if not task.accepts(checkpoint) { return Outcome { task } }
+  is_new_run = task.sequence is none or checkpoint.run > task.run
   healthy = Task {
     ..task,
     stage: :healthy,
@@ -317,6 +378,8 @@ fn take_checkpoint(task: Task, checkpoint: Checkpoint, now: Moment) -> Outcome {
     interval_seconds: checkpoint.due_in_seconds else task.interval_seconds,
     stage_seconds: checkpoint.stage_seconds,
     deadline: checkpoint.due_in_seconds.map(seconds => now + Duration.from_seconds(seconds)),
+    run_started_at: if is_new_run { now } else { task.run_started_at },
+    finished_at: if checkpoint.finished { now } else { none },
   }
 
   if task.stage == :healthy { return Outcome { task: healthy } }

@@ -42,7 +42,8 @@ test "only a newer checkpoint brings a task back, from any stage" {
   task = after_misses(each(1, 2, 3, 4))
   expect step(task, report(each(0, 4, 5)), at(250)) == Outcome { task }
   back = step(task, report(6, 10), at(250))
-  expect back.task == Task { sequence: 6, interval_seconds: 10, deadline: at(260) }
+  expect back.task
+    == Task { sequence: 6, interval_seconds: 10, deadline: at(260), run_started_at: at(0) }
   expect back.change?.cause == :checkpoint and back.change?.sequence == 6
 }
 
@@ -54,9 +55,25 @@ test "a higher run brings a task back at any sequence number, and shuts out the 
   expect step(back, report(Int.max_value(), run: each(0, 1)), at(251)) == Outcome { task: back }
 }
 
+test "a run that's followed by a higher one ends by its last checkpoint, if that was a finish" {
+  replaced = PastRun { run: 0, sequence: 7, started_at: at(0), ending: :replaced, ended_at: at(30) }
+  (last, expected) = each(
+    (report(7), replaced),
+    (report(7, none), PastRun { ..replaced, ending: :finished, ended_at: at(20) }),
+  )
+  finished = step(after_misses(0), report(6, none), at(10)).task
+  expect handle(step(finished, last, at(20)).task, report(0, run: 1), at(30)).past_run == expected
+}
+
+test "a task's first run follows no other, whatever its number" {
+  handled = handle(Task {}, report(1, run: each(0, 7)), at(10))
+  expect handled.past_run is none and handled.task.run_started_at == at(10)
+}
+
 test "a clear starts a new deadline, and doesn't let an old checkpoint back in" {
   cleared = step(after_misses(each(1, 2, 3, 4)), :clear("ann"), at(250))
-  expect cleared.task == Task { sequence: 5, interval_seconds: 60, deadline: at(310) }
+  expect cleared.task
+    == Task { sequence: 5, interval_seconds: 60, deadline: at(310), run_started_at: at(0) }
   expect cleared.change?.cause == :clear and cleared.change?.operator_id == "ann"
 }
 
@@ -96,7 +113,8 @@ test "a stage's own length outlasts a clear, and only an accepted checkpoint rep
 test "a clear at the very moment of the last deadline records the halt, and then undoes it" {
   handled = handle(after_misses(3), :clear("ann"), at(240))
   expect handled.miss?.to_stage == :halt and handled.recovery?.from_stage == :halt
-  expect handled.task == Task { sequence: 5, interval_seconds: 60, deadline: at(300) }
+  expect handled.task
+    == Task { sequence: 5, interval_seconds: 60, deadline: at(300), run_started_at: at(0) }
 }
 
 test "a task that's retired keeps its stage and sequence number, and has no deadline" {

@@ -1,5 +1,5 @@
-// Tasks and their histories, as they're stored. Every change to them is made here, with the task's
-// row locked.
+// Tasks with their histories and runs, as they're stored. Every change to them is made here, with
+// the task's row locked.
 import backoff
 import error
 import sql { Row }
@@ -14,7 +14,7 @@ import server/owned
 import server/row
 import server/row_ids
 import server/tables
-import ./escalation { Change, Checkpoint, Event, Handled, Task }
+import ./escalation { Change, Checkpoint, Event, Handled, PastRun, Task }
 
 // ## Reading
 
@@ -205,6 +205,7 @@ data Recent {
   latest: Change? = none,
   first: Change? = none,
   second: Change? = none,
+  past_run: PastRun? = none,  // the place for its run's record, if a higher run may begin
 }
 
 fn Recent.is_consistent(self) -> Bool {
@@ -221,6 +222,7 @@ fn Recent.record(edit self, event: Event, now: Moment) -> Handled {
   claim if succeeds {
     result == escalation.handle((old @head).task, event, now)
       and @head.task == result.task
+      and @past_run == result.past_run
       and listed(@first) + listed(@second) == listed(result.miss) + listed(result.recovery)
       and (@first is not none or @second is none)
       and @latest == old @latest
@@ -239,6 +241,7 @@ fn Recent.record(edit self, event: Event, now: Moment) -> Handled {
 
   handled = escalation.handle(@head.task, event, now)
   @head.task = handled.task
+  @past_run = handled.past_run
   if handled.miss is some(miss) { @add_entry(miss) }
   if handled.recovery is some(recovery) { @add_entry(recovery) }
   handled
@@ -262,6 +265,11 @@ fn change_table(edit change: Change?, edit stored: db_group.Tables) {
   stored.lock_by(["task_id"])
 }
 
+fn past_run_table(edit past_run: PastRun?, edit stored: db_group.Tables) {
+  stored.row("past_run (task_id, run)", edit past_run)
+  stored.lock_by(["task_id"])
+}
+
 fn save(edit tx: Tx, locked: Locked, event: Event) -> Handled {
   claim before Recent.record(_, recorded, at) {
     recorded == event and last Tx.one<Moment> returned some(at)
@@ -272,10 +280,12 @@ fn save(edit tx: Tx, locked: Locked, event: Event) -> Handled {
   // All copies of the server share the database's clock. It's read once the lock is held, so that a
   // history's times are in order.
   now = row.required(tx.one<Moment>("select clock_timestamp()"))
-  (id, count) = (locked.id, locked.head.change_count)
+  (id, count, run) = (locked.id, locked.head.change_count, locked.head.task.run)
 
   // Only a late request can add two entries, so no other event pays to read the second place.
+  // The same goes for a higher run, and the place for the last one's record.
   is_late = event is not :deadline_check and locked.head.task.is_overdue(now)
+  is_higher_run = event is :checkpoint(checkpoint) and checkpoint.run > run
   (handled, saved) = db_group.update_several(
     edit tx,
     Recent { id },
@@ -291,10 +301,16 @@ fn save(edit tx: Tx, locked: Locked, event: Event) -> Handled {
           _ => true,
         )
       }
+
+      if is_higher_run {
+        groups.add(db_group.key(["{id}", "{run}"]), edit recent.past_run, past_run_table, _ => true)
+      }
     },
     recent => {
       // The library stores what this leaves, and reads it back to check. The proofs stop there.
-      claim if succeeds { recent.head.task == result.task }
+      claim if succeeds {
+        recent.head.task == result.task and recent.past_run == result.past_run
+      }
 
       recent.record(event, now)
     },
