@@ -33,10 +33,17 @@ pub Tasks is row_ids.Table {
 pub type Changes {}
 Changes is tables.Shared { name = "stage_change" }
 
+pub type PastRuns {}
+PastRuns is tables.Shared { name = "past_run" }
+
 pub fn tasks() -> sql.Rows<Tasks> { Tasks.rows().read_only() }
 
 pub fn history_of(id: Int) -> sql.Rows<Changes> {
   Changes.rows().where("task_id = {id}").read_only()
+}
+
+pub fn past_runs_of(id: Int) -> sql.Rows<PastRuns> {
+  PastRuns.rows().where("task_id = {id}").read_only()
 }
 
 // ## What can happen to a task

@@ -1,5 +1,5 @@
 // These tests run the real server beside an empty database, on a simulated network and clock.
-import json
+import json { Json }
 import sql
 import tasks
 import server/access_test { Customer }
@@ -648,11 +648,29 @@ fn finish_run(host: TestClient, task: Str, run: Int, sequence: Int) -> Reply {
   send(host, in_run(task, run, sequence).put("finished", true))
 }
 
+data ShownRun is Json {
+  run: Int,
+  sequence: Int,
+  started_at: Moment?,
+  ending: Text? = none,
+  ended_at: Moment? = none,
+}
+
+fn runs_of(operator: TestClient, id: Int) -> List<ShownRun> {
+  json.decode_strict<List<ShownRun>>(operator.get("/tasks/{id}/runs").json_at("items"))
+}
+
+// Returns when a checkpoint was accepted, given the time that it allowed.
+fn accepted_at(reply: Reply, seconds: Int = 600) -> Moment {
+  time_at(reply, "deadline") - Duration.from_seconds(seconds)
+}
+
 test "a restarted task counts from 1 again, and its earlier run is ignored from then on" {
   with_server(() => {
     root = log_in("root")
     web = new_host(root, "web-1")
-    id = report_run(web, "pump", 1, 500, 3).int_at("task_id")
+    first = report_run(web, "pump", 1, 500, 3)
+    id = first.int_at("task_id")
     expect becomes_true(8s, () => stage_of(root, id) == "restart")
     orders = web.get("/orders")
     expect column(orders, "run") == ["1"] and column(orders, "sequence") == ["500"]
@@ -680,6 +698,27 @@ test "a restarted task counts from 1 again, and its earlier run is ignored from 
     expect is_accepted(report_run(web, "pump", 2, 2))
     shown = root.get("/tasks/{id}")
     expect shown.int_at("run") == 2 and shown.int_at("sequence") == 2
+
+    going = ShownRun { run: 2, sequence: 2, started_at: accepted_at(restarted) }
+    replaced = ShownRun {
+      run: 1,
+      sequence: 500,
+      started_at: accepted_at(first, 3),
+      ending: "replaced",
+      ended_at: going.started_at,
+    }
+
+    expect runs_of(root, id) == [going, replaced]
+    listed = root.get("/tasks/{id}/runs")
+    expect listed.json_at("items.0.ending") == "null"
+      and listed.json_at("items.0.ended_at") == "null"
+
+    retired_at = time_at(retire(root, id), "retired_at")
+    successor = report_run(web, "pump", 1, 1)
+    expect runs_of(root, id)
+      == [ShownRun { ..going, ending: "retired", ended_at: retired_at }, replaced]
+    expect runs_of(root, successor.int_at("task_id"))
+      == [ShownRun { run: 1, sequence: 1, started_at: accepted_at(successor) }]
   })
 }
 
@@ -734,13 +773,24 @@ test "a nightly job that never starts is halted within seconds, and a clear give
   with_server(() => {
     root = log_in("root")
     web = new_host(root, "web-2")
-    id = report_run(web, "nightly", 10, 1).int_at("task_id")
+    first = report_run(web, "nightly", 10, 1)
+    id = first.int_at("task_id")
     body = in_run("nightly", 10, 40).put("finished", true).put("next_run_in_seconds", 6)
     done = send(web, body.put("stage_seconds", 2))
     expect done.text_at("stage") == "healthy" and is_finished(done)
     expect done.is_time_near("deadline", 6s)
+    tenth = ShownRun {
+      run: 10,
+      sequence: 40,
+      started_at: accepted_at(first),
+      ending: "finished",
+      ended_at: accepted_at(done, 6),
+    }
+
+    expect runs_of(root, id) == [tenth]
 
     expect becomes_true(15s, () => stage_of(root, id) == "halt")
+    expect runs_of(root, id) == [tenth]
     misses = root.get("/tasks/{id}/history")
     expect misses.json_at("items.0.missed_deadline") == done.json_at("deadline")
     for i in 0..3 {
@@ -761,6 +811,11 @@ test "a nightly job that never starts is halted within seconds, and a clear give
     wait(10s)
     expect stage_of(root, id) == "healthy"
     expect column(root.get("/tasks/{id}/history"), "run") == ["10", "10", "10", "10", "10"]
+
+    at = time_at(root.get("/tasks/{id}/runs"), "items.0.started_at")
+    eleventh = ShownRun { run: 11, sequence: 0, started_at: at, ending: "finished", ended_at: at }
+    expect runs_of(root, id) == [eleventh, tenth]
+    expect is_finished(retire(root, id)) and runs_of(root, id) == [eleventh, tenth]
   })
 }
 
@@ -782,6 +837,46 @@ test "a checkpoint that leaves out a stage's length ends it, and a late new run 
     expect history_of(root, id) == recovery + recovery
     expect column(root.get("/tasks/{id}/history"), "run") == ["1", "1", "1", "2"]
     expect becomes_true(10s, () => stage_of(root, id) == "halt")
+    expect runs_of(root, id).map(it => it.ending) == [none, some("replaced")]
+  })
+}
+
+test "a run that reports after its finish is going again, unless that's another finish" {
+  with_server(() => {
+    root = log_in("root")
+    web = new_host(root, "web")
+    id = finish_run(web, "nightly", 1, 1).int_at("task_id")
+    going = ShownRun { run: 1, sequence: 3, started_at: runs_of(root, id)[0].started_at }
+    wait(5s)
+    again = send(web, in_run("nightly", 1, 2).put("finished", true).put("next_run_in_seconds", 600))
+    expect runs_of(root, id)
+      == [ShownRun { ..going, sequence: 2, ending: "finished", ended_at: accepted_at(again) }]
+
+    expect not is_finished(report_run(web, "nightly", 1, 3)) and runs_of(root, id) == [going]
+    next = report_run(web, "nightly", 2, 1)
+    expect runs_of(root, id)[1]
+      == ShownRun { ..going, ending: "replaced", ended_at: accepted_at(next) }
+  })
+}
+
+test "the pages of a task's runs have each of its own once, even if another begins on the way" {
+  with_server(() => {
+    root = log_in("root")
+    web = new_host(root, "web")
+    most = Int.max_value()
+    for run in [0, 9, 10, most - 1] {
+      _ = (report_run(web, "pump", run, 1), report_run(web, "other", run / 2, 1))
+    }
+
+    newest = root.get("/tasks/1/runs?limit=1")
+    expect column(newest, "run") == ["{most - 1}"]
+
+    _ = report_run(web, "pump", most, 1)
+    middle = root.get("/tasks/1/runs?limit=2&after={newest.text_at("next")}")
+    oldest = root.get("/tasks/1/runs?limit=2&after={middle.text_at("next")}")
+    expect column(middle, "run") == ["10", "9"] and column(oldest, "run") == ["0"]
+    expect not oldest.contains(`"next":"`)
+    expect root.get("/tasks/999999/runs").status() == 404
   })
 }
 
@@ -811,14 +906,23 @@ test "a database from before there were runs opens, with each task in run 0" {
   test_db.run(main, steps, settings: first_admin, inserts: rows_from_before_runs, () => {
     root = log_in("root")
     web = with_key("web", add_key(root, "web"))
-    for i, finished in [false, true, false] {
-      shown = root.get("/tasks/{i + 1}")
-      expect shown.int_at("run") == 0 and is_finished(shown) == finished
+    for id in 1..=3 {
+      shown = root.get("/tasks/{id}")
+      expect shown.int_at("run") == 0 and is_finished(shown) == (id == 2)
     }
 
     expect column(root.get("/tasks/1/history"), "run") == ["0"]
+    going = ShownRun { run: 0, sequence: 7, started_at: none }
+    finished = ShownRun { ..going, sequence: 9, ending: "finished" }
+    retired_at = time_at(root.get("/tasks/3"), "retired_at")
+    expect runs_of(root, 1) == [going] and runs_of(root, 2) == [finished]
+    expect runs_of(root, 3)
+      == [ShownRun { ..going, sequence: 3, ending: "retired", ended_at: retired_at }]
+
     expect not is_accepted(report(web, "warned", 7)) and is_accepted(report(web, "warned", 8))
     expect is_accepted(report_run(web, "finished", 1, 1))
+    expect runs_of(root, 1) == [ShownRun { ..going, sequence: 8 }]
+      and runs_of(root, 2)[1] == finished
 
     // The database's rules are back on.
     expect not is_saved(["update task set sequence = 6 where id = 1"])
@@ -1102,6 +1206,7 @@ test "a host can't act as an operator, nor an operator as a host, nor a stranger
         "/tasks",
         "/tasks/{id}",
         "/tasks/{id}/history",
+        "/tasks/{id}/runs",
         "/hosts",
         "/hosts/web/keys",
         "/operators",

@@ -10,7 +10,7 @@ import server/repeats
 import server/row
 import server/row_ids { Id }
 import server/verbs { Verbs }
-import ./escalation { Cause, Stage }
+import ./escalation { Cause, Ending, Stage }
 import ./hosts { HostName }
 import ./ledger { Tasks }
 
@@ -18,6 +18,7 @@ pub fn add_routes(edit router: http.Router<Text>) {
   router.read("GET /tasks", list_tasks)
   router.read("GET /tasks/:id", show_task)
   router.query("GET /tasks/:id/history", show_history)
+  router.query("GET /tasks/:id/runs", list_runs)
   router.with(ledger.may_wait, group => {
     group.write("POST /tasks/:id/clear", clear_once)
     group.write("POST /tasks/:id/retire", retire_when_free)
@@ -83,6 +84,30 @@ fn show_history(_: SignedIn<Text>, edit tx: Tx, id: Int, paging: Paging) -> Page
     left join {members_sql.member_names()} member on member.id = stage_change.operator_id
     """
   tx.page<ChangeView>(changes, "number", paging.page())
+}
+
+data RunView is Row {
+  run: Int,
+  sequence: Int?,
+  started_at: Moment?,
+  ending: Ending?,
+  ended_at: Moment?,
+}
+
+RunView is Json { writes_null = true }
+
+// The latest run is in the task's own row.
+fn list_runs(_: SignedIn<Text>, edit tx: Tx, id: Int, paging: Paging) -> Page<RunView> {
+  _ = error.found(tx.find<TaskView>(task_views(), id))
+  runs: sql.Rows<RunView> = """
+    select run, sequence, run_started_at as started_at,
+      case when finished then 'finished' when retired_at is not null then 'retired' end as ending,
+      case when finished then finished_at else retired_at end as ended_at
+    from {ledger.tasks()} where id = {id}
+    union all
+    select run, sequence, started_at, ending, ended_at from {ledger.past_runs_of(id)}
+    """
+  tx.page<RunView>(runs, "run desc", paging.page())
 }
 
 // A `change` route would see to the idempotency key, but it can't wait outside its transaction.
