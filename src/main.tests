@@ -1449,6 +1449,26 @@ test "checkpoints that arrive together make one task, which keeps the newest" {
   })
 }
 
+test "runs that arrive together are each on record just as far as they were accepted" {
+  with_server(() => {
+    root = log_in("root")
+    web = new_host(root, "web")
+    first = report_run(web, "backup", 1, 1)
+    sent = [(1, 2), (3, 1), (2, 7), (3, 1)]
+    replies = simulate(only: [], () => {
+      tasks.map_index(4, i => report_run(web, "backup", sent[i].0, sent[i].1))
+    })
+
+    expect is_accepted(replies[1]) != is_accepted(replies[3])
+    var expected: List<(Int, Int)> = [(3, 1)]
+    if is_accepted(replies[2]) { expected.push((2, 7)) }
+    expected.push(if is_accepted(replies[0]) { (1, 2) } else { (1, 1) })
+    runs = runs_of(root, first.int_at("task_id"))
+    expect runs.map(it => (it.run, it.sequence)) == expected
+    for i in 1..runs.size { expect runs[i].ended_at == runs[i - 1].started_at }
+  })
+}
+
 test "a deadline, a checkpoint and a clear that meet count one miss and one recovery" {
   with_server(() => {
     root = log_in("root")
@@ -1567,6 +1587,22 @@ fn miss_and_recover_under_faults(replay: Str = "") {
 test "whatever fails, a missed deadline counts once, and a checkpoint that's sent again counts once" {
   set_time_limit(5m)
   miss_and_recover_under_faults()
+}
+
+test "whatever fails, a new run that's sent again begins once, and the last is on record" {
+  set_time_limit(5m)
+  with_server(() => {
+    root = log_in("root")
+    web = new_host(root, "web")
+    id = report_run(web, "backup", 1, 500, 7_200).int_at("task_id")
+    first = simulate(() => report_run(web, "backup", 2, 1, 7_200))
+
+    expect becomes_true(2m, () => report_run(web, "backup", 2, 1, 7_200).end is :status(200))
+    runs = runs_of(root, id)
+    expect runs.map(it => (it.run, it.sequence)) == [(2, 1), (1, 500)]
+    expect runs[1].ended_at == runs[0].started_at
+    if first.end is :status(200) { expect runs[0].started_at == accepted_at(first, 7_200) }
+  })
 }
 
 test "the server starts even if its connection is reset while it adds the admin" {

@@ -3,7 +3,8 @@
 
 Every history then has to replay to its task's stage. Next, psql holds one task's row, which mustn't
 stop the others being watched or reporting. Then a copy starts with DISABLE_ADMIN while that admin is
-busy on the other. Last, retires on one copy race with checkpoints on the other.
+busy on the other. Last, retires on one copy race with checkpoints on the other, and one task's runs
+race on both.
 """
 import http.client
 import json
@@ -190,6 +191,34 @@ def check_retire_races(pool, operator, report):
     list(pool.map(race, [f"{i}" + "🐕" * 199 for i in range(4)]))
 
 
+def check_run_races(pool, operator, key):
+    """Runs overlap, up to the highest. Each must be on record just as far as it was accepted."""
+    highest = 2**63 - 1
+    sent = [(run, sequence) for run in range(highest - 299, highest + 1) for sequence in (1, 2, 3)]
+
+    def send(i):
+        run, sequence = sent[i]
+        body = {"task": "racing", "run": run, "sequence": sequence, "stage_seconds": 31_622_400}
+        if sequence == 3:
+            body |= {"finished": True, "next_run_in_seconds": 31_622_400}
+        else:
+            body |= {"due_in_seconds": 31_622_400}
+        return call(PORTS[i % 2], "POST", "/checkpoints", key, body)
+
+    replies = list(pool.map(send, range(len(sent))))
+    accepted = dict(pair for pair, reply in zip(sent, replies) if reply["accepted"])
+    runs = all_pages(f"/tasks/{replies[0]['task_id']}/runs?limit=10", operator)
+    assert [(it["run"], it["sequence"]) for it in runs] == sorted(accepted.items(), reverse=True)
+    assert (runs[0]["run"], runs[0]["ending"]) == (highest, "finished"), runs[0]
+    for later, it in zip(runs, runs[1:]):
+        if it["sequence"] == 3:
+            assert it["ending"] == "finished", it
+            assert moment(it["started_at"]) <= moment(it["ended_at"]) <= moment(later["started_at"])
+        else:
+            assert (it["ending"], it["ended_at"]) == ("replaced", later["started_at"]), it
+    print(f"{len(runs)} of 300 racing runs were accepted")
+
+
 def run(servers, pool):
     wait_until("both servers are up", lambda: all(map(is_up, PORTS)))
     root = call(PORTS[0], "POST", "/login", body={"name": "root", "password": PASSWORD})["token"]
@@ -244,6 +273,7 @@ def run(servers, pool):
         second = check_shut_out(servers, thieves, root, key)
     with ThreadPoolExecutor(8) as racers:
         check_retire_races(racers, second, report)
+        check_run_races(racers, second, key)
 
     servers[0].terminate()
     assert servers[0].wait(30) == 0
