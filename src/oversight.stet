@@ -96,7 +96,8 @@ data RunView is Row {
 
 RunView is Json { writes_null = true }
 
-// The latest run is in the task's own row.
+// The latest run is in the task's own row. Without the inner `order by`, Postgres sorts all of the
+// others for each page.
 fn list_runs(_: SignedIn<Text>, edit tx: Tx, id: Int, paging: Paging) -> Page<RunView> {
   _ = error.found(tx.find<TaskView>(task_views(), id))
   runs: sql.Rows<RunView> = """
@@ -105,7 +106,7 @@ fn list_runs(_: SignedIn<Text>, edit tx: Tx, id: Int, paging: Paging) -> Page<Ru
       case when finished then finished_at else retired_at end as ended_at
     from {ledger.tasks()} where id = {id}
     union all
-    select run, sequence, started_at, ending, ended_at from {ledger.past_runs_of(id)}
+    (select run, sequence, started_at, ending, ended_at from {ledger.past_runs_of(id)} order by run desc)
     """
   tx.page<RunView>(runs, "run desc", paging.page())
 }
