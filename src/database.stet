@@ -238,19 +238,6 @@ pub Migrations is db.Schema {
           primary key (task_id, run))
         """,
     ),
-    db_rules.on_update(
-      "run_is_recorded",
-      "task",
-      """
-        new.run = old.run or old.sequence is null or exists (
-          select 1 from past_run where task_id = old.id and run = old.run and sequence = old.sequence)
-        """,
-    ),
-    db_rules.on_insert(
-      "past_run_is_earlier",
-      "past_run",
-      "new.run < (select run from task where id = new.task_id)",
-    ),
     db_rules.on_update("past_run_is_final", "past_run", "false"),
     db_rules.on_delete("past_run_is_kept", "past_run", "false"),
   ]

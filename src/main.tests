@@ -1404,29 +1404,17 @@ test "the database refuses a lower run, and a lower sequence number within a run
     _ = report_run(new_host(log_in("root"), "web"), "backup", 2, 5)
     expect not is_saved(["update task set run = 1, sequence = 6"])
     expect not is_saved(["update task set sequence = 4"])
-    expect is_saved(["update task set run = 3, sequence = 4", add_past_run(2, 5)])
+    expect is_saved(["update task set run = 3, sequence = 4"])
   })
 }
 
-fn add_past_run(run: Int, sequence: Int) -> Sql {
-  """
-    insert into past_run (task_id, run, sequence, ending, ended_at)
-    values (1, {run}, {sequence}, 'replaced', now())
-    """
-}
-
-test "the database refuses a higher run unless the last is on record, and any change to a record" {
+test "the database refuses any change to the record of an earlier run" {
   with_server(() => {
     web = new_host(log_in("root"), "web")
     _ = (report_run(web, "backup", 1, 9), report_run(web, "backup", 2, 5))
     expect test_db.rows("select run from past_run").size == 1
-
-    expect not is_saved(["update task set run = 3"])
-    expect not is_saved(["update task set run = 3", add_past_run(2, 4)])
-    expect not is_saved([add_past_run(2, 5)])
     expect not is_saved(["update past_run set sequence = 10"])
     expect not is_saved(["delete from past_run"])
-    expect is_saved(["update task set run = 3", add_past_run(2, 5)])
   })
 }
 
