@@ -197,15 +197,12 @@ pub Migrations is db.Schema {
     ),
     db_rules.drop("deadline_moves_or_task_is_retired"),
 
-    // Until now, only a finish left a healthy task with no deadline. The rules are off while those
-    // are marked, or one whose stage doesn't match its history would stop the server from starting.
+    // Until now, only a finish left a healthy task with no deadline.
     db.step(
       "add_finished",
       """
         alter table task add column finished boolean not null default false;
-        alter table task disable trigger user;
         update task set finished = true where stage = 'healthy' and deadline is null and retired_at is null;
-        alter table task enable trigger user;
         alter table task add constraint watched_until_finished check (
           deadline is not null or finished or stage = 'halt' or retired_at is not null or sequence is null)
         """,

@@ -923,9 +923,6 @@ test "a database from before there were runs opens, with each task in run 0" {
     expect is_accepted(report_run(web, "finished", 1, 1))
     expect runs_of(root, 1) == [ShownRun { ..going, sequence: 8 }]
       and runs_of(root, 2)[1] == finished
-
-    // The database's rules are back on.
-    expect not is_saved(["update task set sequence = 6 where id = 1"])
   })
 }
 
