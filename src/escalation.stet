@@ -164,13 +164,9 @@ pub fn handle(task: Task, event: Event, now: Moment) -> Handled {
   }
 
   // A run starts with its first accepted checkpoint, and is finished as of its last, or not at all.
+  spec is_first = task.sequence is none or after.run != task.run
   claim if result.is_accepted {
-    after.run_started_at
-        == (if task.sequence is none or after.run != task.run {
-          some(now)
-        } else {
-          task.run_started_at
-        })
+    after.run_started_at == (if is_first { some(now) } else { task.run_started_at })
       and after.finished_at == (if after.finished { some(now) } else { none })
   }
 
@@ -523,6 +519,20 @@ pub proof fn numbers_never_fall(task: Task, event: Event, now: Moment, stale: Ch
   }
 
   claim if not is_newer(stale, task) { not is_newer(stale, after) }
+}
+
+// Whatever happens, a task that has reported has a deadline to miss, unless it's been halted or
+// retired, or its last checkpoint was a finish that named no next run.
+pub proof fn always_watched(task: Task, event: Event, now: Moment) {
+  spec handled = handle(task, event, now)
+  spec after = handled.task
+  claim if after.deadline is none and after.stage != :halt and is_live(after) {
+    if handled.is_accepted and event is :checkpoint(checkpoint) {
+      checkpoint.finished and checkpoint.due_in_seconds is none
+    } else {
+      after == task
+    }
+  }
 }
 
 // A task that's been restarted is heard, however far its last run had counted.
