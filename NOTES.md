@@ -1,7 +1,7 @@
 # Notes
 
 ## Open questions about the spec
-- **Should a task that's restarted again and again ever be isolated?** Here it isn't. Each new run's first checkpoint returns it to healthy, so one that reports once and then hangs goes round warn and restart for ever. Only its history and its runs show that.
+- **Should a postponement forgive a deadline that has already passed, if the service hadn't noticed yet?** Here it doesn't, because of rule 1. The miss counts first, with its stage and its history entry, and then the new stage's deadline is postponed. A task that was overdue at isolate is halted.
 
 ## Rules that must always hold
 1. Each missed deadline moves a task exactly one stage forward, and nothing else moves it forward. A task that reports on time is left alone.
@@ -15,13 +15,16 @@
 9. A host has at most one task under each name that isn't retired.
 10. Nothing lowers a task's run, or its sequence number within a run.
 11. Once a higher run has been accepted, no checkpoint from an earlier run is accepted, and that run's record never changes.
+12. Postponing never brings a deadline forward, and never gives one to a task that has none.
+13. Postponing never changes another host's tasks, and a host's key can't do it.
 
 ## Other rules
 - A deadline is given in seconds, from 1 to 31,622,400 (366 days), and counts from when the database takes the checkpoint. Hosts' clocks don't matter.
-- Each of warn, restart and isolate lasts for the last accepted checkpoint's `stage_seconds`, or without that for as long as the checkpoint allowed, counted from the escalation. A task that takes longer than that to restart will be isolated and halted. `stage_seconds` has a deadline's range, and outlasts a clear.
+- Each of warn, restart and isolate lasts for the last accepted checkpoint's `stage_seconds`, or without that for as long as the checkpoint allowed, counted from the escalation, unless it's postponed. A task that takes longer than that to restart will be isolated and halted. `stage_seconds` has a deadline's range, and outlasts a clear.
+- A task that reports after every restart is never isolated, however often that happens. Only its history and its runs show it.
 - The service calls nobody. Hosts ask for their orders, and one that asks too seldom sees only the latest stage. A host that doesn't ask does nothing, though its tasks still go through the stages.
 - A checkpoint brings back a halted task, as from any other stage. One that says `finished` ends a run. The task then has no deadline, unless it gave `next_run_in_seconds`, which counts as the time that it allowed. It stays `finished` until its next accepted checkpoint, even if it's escalated, cleared or retired.
-- A checkpoint, a clear or a retire that comes after the deadline is too late, even if the service hadn't noticed yet. The history shows the miss, and then any recovery.
+- A checkpoint, a clear, a retire or a postponement that comes after the deadline is too late, even if the service hadn't noticed yet. The history shows the miss, and then any recovery.
 - Deadlines go on passing while the service or its database is down, but one such outage of any length costs a task at most one stage. If the service is up and a host can't reach it, that host's tasks go through every stage.
 - A missed deadline is usually acted on within a second. If they pass faster than the server can check them, hosts take turns, so a backlog on one mostly delays its own tasks. Turns can stop while someone holds overdue tasks' rows.
 - A warning is a line in the server's log, the stage in the operators' list, and an entry in the host's orders. Nobody is paged or mailed.
@@ -32,17 +35,20 @@
 - A task from before there were runs has one run, 0, whose `started_at` stays null. If it had finished, its `ended_at` is null too. If it had been retired, it counts as not finished.
 - An ignored checkpoint gets 200 with `"accepted": false`. If it comes after the deadline, the miss still counts, and the reply shows the new stage.
 - A clear gives the task a new deadline, as far off as its last checkpoint allowed, whatever its `stage_seconds`. Clearing a task that's healthy, and isn't overdue, changes nothing.
+- Postponing a host by 1 to 86,400 seconds gives `until`, by the database's clock, to each of its tasks whose deadline is earlier. That's all that changes, and only that once: the next accepted checkpoint, escalation, or clear of a task that isn't healthy sets the deadline as usual, even if that's earlier.
+- A postponement takes the tasks that the host has as it begins, one at a time, earliest deadline first. A task that's held or stuck (below) gets it a 503 or a 500, but only once the host's other tasks have been postponed. Sending it again counts from the new time, even under the same `Idempotency-Key`.
+- A postponement is logged as it begins, with the operator's name, the host and `until`, so one that fails partway is logged too. Nothing else records it.
 - Retiring a task, at any stage, ends it for good and frees its name. It keeps its stage, run, sequence number and history, gets no entry for being retired, and has no deadline. It's only listed under `?retired=true`, and can still be read by id.
 - Retiring a task again changes nothing. Clearing a retired task gets 409 `task_retired`, but a repeat of an earlier clear, under its `Idempotency-Key`, still gets that clear's reply.
 - The next checkpoint under a retired task's name starts a new task, whatever its run and sequence number. One that races the retire goes to the old task before it, or to a new task after it, and is never lost.
 - A task's first checkpoint, and any that leaves its stage as it was, isn't in its history.
-- A task whose stage doesn't match its history, as after a bad restore, stays as it is until someone mends its row. Its checkpoints, clears and retires get 500, and its failed checks are logged with its id and tried again. Other tasks go on as usual.
-- While someone holds a task's row, as in psql, that task isn't escalated, and its checkpoints, clears and retires get 503 `task_busy` after about five seconds. Other tasks go on as usual. A lock on a whole table is an outage, and one on a key's row, or an insert that's left uncommitted, can cause one.
+- A task whose stage doesn't match its history, as after a bad restore, stays as it is until someone mends its row. Its checkpoints, clears, retires and postponements get 500, and its failed checks are logged with its id and tried again. Other tasks go on as usual.
+- While someone holds a task's row, as in psql, that task isn't escalated, and its checkpoints, clears, retires and postponements get 503 `task_busy` after about five seconds. Other tasks go on as usual. A lock on a whole table is an outage, and one on a key's row, or an insert that's left uncommitted, can cause one.
 - Tasks' ids come from one counter, so a host can tell roughly how many tasks the other hosts have.
 - Tasks, histories, runs, hosts and accounts are never deleted, and a host may add any number of tasks and runs.
 - A revoked key is deleted, and the log doesn't say which it was. Restoring an earlier backup brings it back.
 - A host's name has up to 253 of a-z, 0-9, `.`, `-` and `_`, and begins with a letter or a digit.
-- Any operator may see, clear and retire any task, manage any host's keys, and list the unrevoked keys that any operator made, even a disabled one.
+- Any operator may see, clear and retire any task, postpone any host, manage any host's keys, and list the unrevoked keys that any operator made, even a disabled one.
 - A host may have several keys, so that one can be replaced with no gap. A key works until it's revoked, even if the operator who made it is disabled or changes their password.
 - An operator's session lasts 24 hours. Admins only come from the settings, and one can't disable another, or themselves.
 - An account that's been disabled is never enabled again, so its owner needs a new one under another name.
