@@ -40,8 +40,14 @@ pub data Checkpoint {
   stage_seconds: Seconds? = none,
 } where finished or due_in_seconds is not none
 
-// A clear or a retire has the id of its operator.
-pub type Event = deadline_check | checkpoint(Checkpoint) | clear(Text) | retire(Text)
+// A clear or a retire has the id of its operator, and a postponement has the deadline that it
+// gives.
+pub type Event =
+  | deadline_check
+  | checkpoint(Checkpoint)
+  | clear(Text)
+  | retire(Text)
+  | postpone(Moment)
 
 pub type Cause = missed_deadline | checkpoint | clear
 pub Cause is Json
@@ -193,7 +199,7 @@ pub fn handle(task: Task, event: Event, now: Moment) -> Handled {
       and recovery.at == now
       and recovery.run == after.run
       and match event {
-        :deadline_check | :retire(_) => false
+        :deadline_check | :retire(_) | :postpone(_) => false
         :checkpoint(checkpoint) =>
           recovery.cause == :checkpoint and recovery.sequence == checkpoint.sequence
         :clear(operator_id) => recovery.cause == :clear and recovery.operator_id == operator_id
@@ -213,9 +219,24 @@ pub fn handle(task: Task, event: Event, now: Moment) -> Handled {
     after.retired_at == task.retired_at and after.retired_by_id == task.retired_by_id
   }
 
-  // Apart from that and an accepted checkpoint, only a stage change alters a task. It's then
+  // A postponement only moves the deadline that a check would have left, and only if that's
+  // earlier.
+  claim if event is :postpone(until) {
+    after == Task { ..task, stage: after.stage, deadline: after.deadline }
+      and if not is_live(task) {
+        after == task
+      } else if not is_missed {
+        after.deadline == task.deadline.map(due => later_of(due, until))
+      } else if after.stage == :halt {
+        after.deadline is none
+      } else {
+        after.deadline == later_of(now + time_allowed(task, after.stage), until)
+      }
+  }
+
+  // Apart from those and an accepted checkpoint, only a stage change alters a task. It's then
   // watched for as long as its last checkpoint allowed at that stage, unless it's been halted.
-  claim if not result.is_accepted and event is not :retire(_) {
+  claim if not result.is_accepted and event is not :retire(_) | :postpone(_) {
     if result.miss is none and result.recovery is none {
       after == task
     } else {
@@ -310,7 +331,7 @@ fn step(task: Task, event: Event, now: Moment) -> Outcome {
         :checkpoint(checkpoint) =>
           change.cause == :checkpoint and change.sequence == checkpoint.sequence
         :clear(operator_id) => change.cause == :clear and change.operator_id == operator_id
-        :retire(_) => false
+        :retire(_) | :postpone(_) => false
       }
   }
 
@@ -334,6 +355,7 @@ fn step(task: Task, event: Event, now: Moment) -> Outcome {
     :checkpoint(checkpoint) => take_checkpoint(task, checkpoint, now)
     :clear(operator_id) => clear(task, operator_id, now)
     :retire(operator_id) => retire(task, operator_id, now)
+    :postpone(until) => postpone(task, until)
   }
 }
 
@@ -413,6 +435,14 @@ fn retire(task: Task, operator_id: Str, now: Moment) -> Outcome {
   Outcome { task: Task { ..task, deadline: none, retired_at: now, retired_by_id: operator_id } }
 }
 
+fn postpone(task: Task, until: Moment) -> Outcome {
+  if task.deadline is some(deadline) and deadline < until {
+    Outcome { task: Task { ..task, deadline: until } }
+  } else {
+    Outcome { task }
+  }
+}
+
 // ## What the claims mean
 // These are written from the spec, and share nothing with the code above.
 
@@ -437,6 +467,10 @@ spec fn time_allowed(task: Task, stage: Stage) -> Duration {
   } else {
     Duration.from_seconds(task.interval_seconds)
   }
+}
+
+spec fn later_of(first: Moment, second: Moment) -> Moment {
+  if first > second { first } else { second }
 }
 
 spec fn is_live(task: Task) -> Bool { task.retired_at is none }
@@ -472,9 +506,39 @@ pub proof fn never_rushed(task: Task, event: Event, now: Moment, next: Event, ag
   require now < Moment.from_seconds(253_402_300_800)  // the year 10000
 
   spec first = handle(task, event, now).task
-  claim if first != task and again - now < time_allowed(first, first.stage) {
+  spec is_only_postponed = event is :postpone(_) and first.stage == task.stage
+  claim if first != task
+      and not is_only_postponed
+      and again - now < time_allowed(first, first.stage) {
     handle(first, next, again).miss is none
   }
+}
+
+// Postponing takes no time from a task, and begins no watch. Nothing that's still watched is then
+// escalated before `until`.
+pub proof fn postponing_never_hurries(
+  task: Task,
+  until: Moment,
+  now: Moment,
+  next: Event,
+  again: Moment,
+) {
+  spec left_alone = handle(task, :deadline_check, now).task
+  spec postponed = handle(task, :postpone(until), now).task
+  claim (postponed.deadline is none) == (left_alone.deadline is none)
+  claim if task.deadline is none { postponed == task }
+  claim if task.deadline is some(before) and postponed.deadline is some(after) { after >= before }
+  claim if again < until or handle(left_alone, next, again).miss is none {
+    handle(postponed, next, again).miss is none
+  }
+}
+
+// Postponing is no recovery, and hides no miss. The stage and the history are as a check leaves
+// them.
+pub proof fn postponing_forgives_nothing(task: Task, until: Moment, now: Moment) {
+  spec job = handle(task, :deadline_check, now)
+  spec postponed = handle(task, :postpone(until), now)
+  claim postponed == Handled { ..job, task: Task { ..job.task, deadline: postponed.task.deadline } }
 }
 
 // It makes no difference to a task or its history whether the job got there just before a request.

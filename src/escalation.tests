@@ -131,6 +131,42 @@ test "a retire at the very moment of the last deadline records the halt first" {
 
 test "nothing changes a retired task" {
   task = handle(after_misses(each(0, 2, 4)), :retire("ann"), at(250)).task
-  event: Event = each(:deadline_check, report(6), report(6, none), :clear("bo"), :retire("bo"))
+  event: Event = each(
+    :deadline_check,
+    report(6),
+    report(6, none),
+    :clear("bo"),
+    :retire("bo"),
+    :postpone(at(200_000_000)),
+  )
   expect handle(task, event, at(100_000_000)) == Handled { task, miss: none }
+}
+
+test "postponing moves an earlier deadline at any stage, and nothing else" {
+  task = after_misses(each(0, 1, 2, 3))
+  due = task.deadline else panic("it hasn't been halted")
+  (until, deadline) = each((due + 1us, due + 1us), (due, due), (due - 1us, due))
+  expect handle(task, :postpone(until), due - 1s)
+    == Handled { task: Task { ..task, deadline }, miss: none }
+}
+
+test "postponing gives no deadline to a task that's halted or has finished" {
+  task = each(after_misses(4), step(after_misses(0), report(6, none), at(10)).task)
+  expect handle(task, :postpone(at(900)), at(250)) == Handled { task, miss: none }
+}
+
+test "a postponement at the very moment of a deadline counts the miss, and then gives the later time" {
+  (until, deadline) = each((at(900), at(900)), (at(61), at(120)))
+  handled = handle(after_misses(0), :postpone(until), at(60))
+  expect handled.miss?.missed_deadline == at(60) and handled.recovery is none
+  expect handled.task == Task { ..after_misses(1), deadline }
+  expect handle(after_misses(3), :postpone(at(900)), at(240)).task == after_misses(4)
+}
+
+test "whatever next sets a postponed task's deadline goes by the usual rules" {
+  task = handle(after_misses(1), :postpone(at(900)), at(70)).task
+  expect handle(task, report(5), at(80)).task == task
+  expect handle(task, report(6, 2), at(80)).task.deadline == at(82)
+  expect handle(task, :clear("ann"), at(80)).task.deadline == at(140)
+  expect handle(task, :deadline_check, at(900)).task.deadline == at(960)
 }
