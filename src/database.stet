@@ -237,5 +237,19 @@ pub Migrations is db.Schema {
     ),
     db_rules.on_update("past_run_is_final", "past_run", "false"),
     db_rules.on_delete("past_run_is_kept", "past_run", "false"),
+
+    // A postponement moves a deadline that hasn't passed to a later time, at most a day off.
+    db_rules.on_update(
+      "deadline_moves_or_is_postponed",
+      "task",
+      """
+        new.retired_at is not null or new.run <> old.run or new.sequence is distinct from old.sequence
+        or case
+          when new.change_count = old.change_count then new.deadline is not distinct from old.deadline
+            or (now() < old.deadline and old.deadline < new.deadline and new.deadline <= now() + interval '24 hours')
+          else (new.deadline is null) = (new.stage = 'halt') end
+        """,
+    ),
+    db_rules.drop("deadline_moves_or_run_begins"),
   ]
 }

@@ -1364,6 +1364,21 @@ test "the database refuses a write that would end a watch, or begin one for a fi
   })
 }
 
+test "the database lets a deadline be put off to a day from now, unless it has passed" {
+  with_server(() => {
+    _ = report(new_host(log_in("root"), "web"), "backup", 5, 600)
+    kill()  // so that the job doesn't count the miss below
+
+    expect not is_saved(["update task set deadline = deadline - interval '1 second'"])
+    expect not is_saved(["update task set deadline = now() + interval '86401 seconds'"])
+    expect is_saved(["update task set deadline = now() + interval '86400 seconds'"])
+
+    move_clock(25h)
+    expect not is_saved(["update task set deadline = now() + interval '1 hour'"])
+    expect is_saved(["update task set deadline = now() + interval '1 hour', sequence = 6"])
+  })
+}
+
 test "the database refuses a second task under a name, until the first is retired" {
   with_server(() => {
     root = log_in("root")
