@@ -66,7 +66,7 @@ fn add_host(_: SignedIn<Text>, edit tx: Tx, new: NewHost) -> Created<KnownHost> 
   Created(added else fail error.conflict("That name is taken.", code: "taken"))
 }
 
-fn host_named(name: HostName) -> sql.Statement<Text> {
+pub fn host_named(name: HostName) -> sql.Statement<Text> {
   "select name from {Hosts.rows()} where name = {name}"
 }
 

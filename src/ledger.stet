@@ -95,6 +95,35 @@ pub fn retire(edit tx: Tx, id: Int, operator_id: Str) {
   _ = save(edit tx, locked, :retire(operator_id))
 }
 
+// Returns whether the task got `until` as its deadline.
+fn postpone(edit tx: Tx, id: Int, until: Moment) -> Bool {
+  claim before save(_, locked, event) { event == :postpone(until) and lock(id: id) returned locked }
+  claim if succeeds {
+    any save(_, locked, _) returned handled {
+      result == (handled.task.deadline == until and locked.head.task.deadline != until)
+    }
+  }
+
+  locked = lock(edit tx, id)
+  handled = save(edit tx, locked, :postpone(until))
+  handled.task.deadline == until and locked.head.task.deadline != until
+}
+
+// ## Postponing a host
+
+// Returns how many of the host's tasks got `until` as their deadline. Each has a transaction of its
+// own, so that a host with many doesn't keep them all locked.
+pub fn postpone_host(host: Str, until: Moment) -> Int {
+  claim before postpone(_, _, given) { given == until }
+
+  // The most urgent go first. Without `retired_at`, Postgres has no index by host.
+  ids = db.all<Int>("""
+    select id from {tasks()} where host = {host} and retired_at is null and deadline < {until}
+    order by deadline, id
+    """)
+  ids.count(id => when_free(tx => postpone(edit tx, id, until)))
+}
+
 // ## Watching deadlines
 
 // Escalates each task whose deadline passes, until the server stops.

@@ -32,6 +32,7 @@ claim never uses ledger.save except [
   ledger.report,
   ledger.clear,
   ledger.retire,
+  ledger.postpone,
   ledger.check_deadline,
 ]
 
@@ -39,6 +40,8 @@ claim never uses ledger.lock_or_add except [ledger.report]
 claim never uses ledger.report except [reports.report]
 claim never uses ledger.clear except [oversight.clear_task]
 claim never uses ledger.retire except [oversight.retire_task]
+claim never uses ledger.postpone except [ledger.postpone_host]
+claim never uses ledger.postpone_host except [oversight.postpone_host]
 
 fn add_routes(edit router: http.Router<Text>) {
   // A stranger can only log in or ask whether the server is up.

@@ -926,6 +926,152 @@ test "a database from before there were runs opens, with each task in run 0" {
   })
 }
 
+// ## Postponing
+
+fn postpone(operator: TestClient, host: Str, seconds: Int) -> Reply {
+  operator.post("/hosts/{host}/postpone", json.object().put("seconds", seconds).finish())
+}
+
+fn deadline_of(operator: TestClient, id: Int) -> Moment? {
+  json.decode<Moment?>(operator.get("/tasks/{id}").json_at("deadline"))
+}
+
+// Checks how many tasks were postponed and for how long, and returns `until`.
+fn expect_postponed(operator: TestClient, host: Str, seconds: Int, count: Int) -> Moment {
+  reply = postpone(operator, host, seconds)
+  expect reply.int_at("postponed") == count
+  expect reply.is_time_near("until", Duration.from_seconds(seconds))
+  time_at(reply, "until")
+}
+
+test "postponing moves a host's earlier deadlines, and leaves every other as it is" {
+  with_server(() => {
+    root = log_in("root")
+    (db_1, web_2) = (new_host(root, "db-1"), new_host(root, "web-2"))
+    etl = report_run(db_1, "etl", 1, 1, 3).int_at("task_id")
+    archive = report(db_1, "archive", 1, 9_000)
+    finished = finish(db_1, "report", 1).int_at("task_id")
+    mirror = report(web_2, "mirror", 1, 3).int_at("task_id")
+
+    until = expect_postponed(root, "db-1", 600, count: 1)
+    expect deadline_of(root, etl) == until and deadline_of(root, finished) is none
+    expect deadline_of(root, archive.int_at("task_id")) == time_at(archive, "deadline")
+    wait(5s)
+    expect stage_of(root, etl) == "healthy" and history_of(root, etl).is_empty()
+    expect stage_of(root, mirror) == "warn"
+
+    _ = expect_postponed(root, "db-1", 60, count: 0)
+    expect deadline_of(root, etl) == until
+    later = expect_postponed(root, "db-1", 1_200, count: 1)
+    ignored = report_run(db_1, "etl", 1, 1, 3)
+    expect not is_accepted(ignored) and time_at(ignored, "deadline") == later
+    expect time_at(clear(root, etl), "deadline") == later
+  })
+}
+
+test "a postponed task keeps its order, and a checkpoint or a clear sets its deadline as usual" {
+  with_server(() => {
+    root = log_in("root")
+    db_1 = new_host(root, "db-1")
+    etl = report_run(db_1, "etl", 1, 1, 3).int_at("task_id")
+    _ = expect_postponed(root, "db-1", 1_200, count: 1)
+    back = send(db_1, in_run("etl", 1, 2).put("due_in_seconds", 2).put("stage_seconds", 600))
+    expect is_accepted(back) and back.is_time_near("deadline", 2s)
+
+    expect becomes_true(4s, () => stage_of(root, etl) == "warn")
+    orders = db_1.get("/orders")
+    until = expect_postponed(root, "db-1", 3_600, count: 1)
+    expect deadline_of(root, etl) == until and stage_of(root, etl) == "warn"
+    expect history_of(root, etl) == every_miss[..1] and db_1.get("/orders").body == orders.body
+
+    cleared = clear(root, etl)
+    expect time_at(cleared, "deadline")
+      == time_at(root.get("/tasks/{etl}/history"), "items.1.at") + 2s
+    retired = retire(root, etl)
+    _ = expect_postponed(root, "db-1", 86_400, count: 0)
+    expect root.get("/tasks/{etl}").body == retired.body
+  })
+}
+
+test "a next run that's postponed is missed at the new time, and its stages are as long as ever" {
+  with_server(() => {
+    root = log_in("root")
+    body = in_run("dump", 0, 1).put("finished", true).put("next_run_in_seconds", 3)
+    dump = send(new_host(root, "db-1"), body.put("stage_seconds", 1)).int_at("task_id")
+    runs = runs_of(root, dump)
+    until = expect_postponed(root, "db-1", 5, count: 1)
+    expect is_finished(root.get("/tasks/{dump}")) and runs_of(root, dump) == runs
+
+    expect becomes_true(15s, () => stage_of(root, dump) == "halt")
+    misses = root.get("/tasks/{dump}/history")
+    expect time_at(misses, "items.0.missed_deadline") == until
+    for i in 0..3 {
+      expect time_at(misses, "items.{i + 1}.missed_deadline")
+        == time_at(misses, "items.{i}.at") + 1s
+    }
+
+    _ = expect_postponed(root, "db-1", 86_400, count: 0)
+    expect deadline_of(root, dump) is none and history_of(root, dump) == every_miss
+  })
+}
+
+test "any operator's postponement is logged, outlasts a restart, and doesn't cover a later task" {
+  with_server(() => {
+    root = log_in("root")
+    _ = add_operator(root, "ann")
+    db_1 = new_host(root, "db-1")
+    archive = report(db_1, "archive", 1, 9_000).int_at("task_id")
+    since = checkpoint()
+    until = expect_postponed(log_in("ann"), "db-1", 86_400, count: 1)
+    expect since.was_logged("postponing a host operator=\"ann\" host=\"db-1\" until={until}")
+
+    kill()
+    start([])
+    expect deadline_of(root, archive) == until
+    expect report(db_1, "vacuum", 1, 600).is_time_near("deadline", 600s)
+  })
+}
+
+test "a postponement that's refused moves nothing" {
+  with_server(() => {
+    root = log_in("root")
+    db_1 = new_host(root, "db-1")
+    vacuum = report(db_1, "vacuum", 1, 600)
+    since = checkpoint()
+    for seconds in [-1, 0, 86_401] { expect postpone(root, "db-1", seconds).status() == 400 }
+    for body in ["", "\{}", `{"seconds":null}`, `{"seconds":900.5}`, `{"seconds":"900"}`] {
+      expect root.post("/hosts/db-1/postpone", body).status() == 400
+    }
+
+    for host in ["nowhere", "DB-1"] { expect postpone(root, host, 900).status() == 404 }
+    expect postpone(db_1, "db-1", 900).status() == 401
+    expect deadline_of(root, vacuum.int_at("task_id")) == time_at(vacuum, "deadline")
+    expect not since.was_logged("postponing a host")
+
+    _ = add_host(root, "empty")
+    _ = expect_postponed(root, "empty", 1, count: 0)
+  })
+}
+
+test "a late postponement counts the miss, even if it gets there before the job" {
+  with_server(() => {
+    root = log_in("root")
+    id = report(new_host(root, "web"), "backup", 1, 600).int_at("task_id")
+    for index, (seconds, count) in [(900, 1), (60, 0), (900, 1), (900, 0)] {
+      missed = deadline_of(root, id)
+      move_clock(16m)
+      expect history_of(root, id).size == index  // The job hasn't noticed yet.
+      until = expect_postponed(root, "web", seconds, count)
+      expect (deadline_of(root, id) == until) == (count == 1)
+      wait(2s)
+      expect history_of(root, id) == every_miss[..index + 1]
+      expect missed == time_at(root.get("/tasks/{id}/history"), "items.{index}.missed_deadline")
+    }
+
+    expect deadline_of(root, id) is none
+  })
+}
+
 // ## Orders and warnings
 
 test "a host is told each stage of its own task, until that recovers" {
@@ -1217,6 +1363,7 @@ test "a host can't act as an operator, nor an operator as a host, nor a stranger
         "/tasks/{id}/retire",
         "/hosts",
         "/hosts/web/keys",
+        "/hosts/web/postpone",
         "/operators",
         "/operators/x/disable",
         "/password",

@@ -1,6 +1,7 @@
 // The routes by which operators look after tasks.
 import error
 import json { Json }
+import logging
 import sql { Row }
 import server/db { Page, Tx }
 import server/http { Request, SignedIn }
@@ -22,6 +23,7 @@ pub fn add_routes(edit router: http.Router<Text>) {
   router.with(ledger.may_wait, group => {
     group.write("POST /tasks/:id/clear", clear_once)
     group.write("POST /tasks/:id/retire", retire_when_free)
+    group.write("POST /hosts/:name/postpone", postpone_host)
   })
 }
 
@@ -153,4 +155,30 @@ fn retire_task(operator: SignedIn<Text>, edit tx: Tx, id: Int) -> TaskView {
 
   ledger.retire(edit tx, id, operator.id)
   row.required(tx.find<TaskView>(task_views(), id))
+}
+
+// From a second to a day.
+type PostponeSeconds = Int where 1 <= it <= 86_400
+
+data Postponement is Json { seconds: PostponeSeconds }
+data Postponed is Json { until: Moment, postponed: Int }
+
+fn postpone_host(operator: SignedIn<Text>, name: HostName, sent: Postponement) -> Postponed {
+  claim if succeeds {
+    ledger.postpone_host.calls.size == 1
+      and ledger.postpone_host(name, result.until) returned result.postponed
+  }
+
+  _ = error.found(db.one<Text>(hosts.host_named(name)))
+  by = row.required(members_sql.get(operator.id)).name
+  until =
+    row.required(db.one<Moment>("select clock_timestamp()")) + Duration.from_seconds(sent.seconds)
+
+  // This comes first, since a request that fails may still have postponed some tasks.
+  logging.info("postponing a host", [
+    ("operator", "{by}"),
+    ("host", "{name}"),
+    ("until", "{until}"),
+  ])
+  Postponed { until, postponed: ledger.postpone_host(name, until) }
 }
