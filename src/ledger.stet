@@ -117,11 +117,40 @@ pub fn postpone_host(host: Str, until: Moment) -> Int {
   claim before postpone(_, _, given) { given == until }
 
   // The most urgent go first. Without `retired_at`, Postgres has no index by host.
-  ids = db.all<Int>("""
+  var waiting = db.all<Int>("""
     select id from {tasks()} where host = {host} and retired_at is null and deadline < {until}
     order by deadline, id
     """)
-  ids.count(id => when_free(tx => postpone(edit tx, id, until)))
+
+  // A task that's held or stuck mustn't get the host's others halted. So it only fails the request
+  // once they've all been tried.
+  var postponed = 0, stuck: error.Error? = none
+  var pauses = backoff.Backoff(max_attempts: 18, first_delay: 10ms, max_delay: 500ms)
+  loop {
+    var held = List<Int>()
+    for id in waiting {
+      is_postponed = db.transaction(tx => postpone(edit tx, id, until)) catch e {
+        if e.code == "task_busy" {
+          held.push(id)
+        } else if e.status == 500 {
+          stuck = e
+        } else {
+          fail e
+        }
+
+        continue
+      }
+
+      if is_postponed { postponed += 1 }
+    }
+
+    waiting = held
+    if waiting.is_empty() or not pauses.wait() { break }
+  }
+
+  if stuck is some(e) { fail e }
+  if not waiting.is_empty() { fail task_busy() }
+  postponed
 }
 
 // ## Watching deadlines

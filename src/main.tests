@@ -1835,6 +1835,28 @@ test "the log says which task is stuck" {
   })
 }
 
+test "a stuck task fails a postponement, but the host's other tasks are postponed" {
+  with_server(() => {
+    root = log_in("root")
+    web = new_host(root, "web")
+    sent = ["before", "broken", "after"].map(name => report(web, name, 1, 600))
+    force("update task set stage = 'warn' where id = 2")
+
+    since = checkpoint()
+    expect postpone(root, "web", 900).status() == 500
+    expect since.was_logged("postponing a host")
+    expect since.was_logged("task 2's stage doesn't match its history")
+    for id in [1, 3] {
+      expect root.get("/tasks/{id}").is_time_near("deadline", 900s)
+    }
+
+    expect deadline_of(root, 2) == time_at(sent[1], "deadline")
+
+    force("update task set stage = 'healthy' where id = 2")
+    _ = expect_postponed(root, "web", 1_000, count: 3)
+  })
+}
+
 // ## One host's backlog
 
 // Adds 600 silent tasks, whose deadlines are `gap` apart from `first` on.
@@ -1995,6 +2017,66 @@ test "a request waits for a task that's only held for a moment" {
       },
     )
     expect reply.status() == 200 and (ask != :report or is_accepted(reply))
+  })
+}
+
+test "held tasks fail a postponement after one wait, and the host's others are postponed at once" {
+  (hold, count) = (each(Hold.all), each(1, 5))
+  with_server(() => {
+    root = log_in("root")
+    web = new_host(root, "web")
+    held = List.filled_by(count, i => report(web, "held {i + 1}", 0, 2))
+    free = report(web, "free", 0, 2).int_at("task_id")
+    while_holding(holding(hold), () => {
+      started = checkpoint().since
+      refused = postpone(root, "web", 900)
+
+      // A 503 would say that nothing was done.
+      expect refused.status() == 500 and refused.text_at("code") == "task_busy"
+      expect 3_000 < checkpoint().since - started < 7_000
+      expect history_of(root, free).is_empty()
+      for i, first in held {
+        expect deadline_of(root, i + 1) == time_at(first, "deadline")
+      }
+    })
+
+    until = expect_postponed(root, "web", 900, count + 1)
+    for id in 1..=free { expect deadline_of(root, id) == until }
+    expect history_of(root, 1) == every_miss[..1] and history_of(root, free).is_empty()
+  })
+}
+
+test "a postponement waits for a task that's held for a moment, and takes no other task twice" {
+  with_server(() => {
+    root = log_in("root")
+    web = new_host(root, "web")
+    _ = (report(web, "held 1", 0, 600), report(web, "free", 0, 600))
+    (_, reply, (back, added)) = tasks.all(
+      () => while_holding(holding(:edited), () => wait(2s)),
+      () => {
+        wait(100ms)
+        postpone(root, "web", 900)
+      },
+      () => {
+        wait(1s)
+        (report(web, "free", 1, 60), report(web, "new", 1, 60))
+      },
+    )
+    expect reply.int_at("postponed") == 2 and deadline_of(root, 1) == time_at(reply, "until")
+    expect deadline_of(root, 2) == time_at(back, "deadline")
+    expect deadline_of(root, 3) == time_at(added, "deadline")
+  })
+}
+
+test "a held task only fails a postponement that has to change it" {
+  with_server(() => {
+    root = log_in("root")
+    (web, mail) = (new_host(root, "web"), new_host(root, "mail"))
+    _ = (report(web, "held 1", 0, 9_000), finish(web, "held 2", 0), report(mail, "held 3", 0, 60))
+    while_holding(holding(:locked), () => {
+      _ = expect_postponed(root, "web", 900, count: 0)
+      expect postpone(root, "mail", 900).status() == 503
+    })
   })
 }
 
