@@ -36,7 +36,7 @@
 - An ignored checkpoint gets 200 with `"accepted": false`. If it comes after the deadline, the miss still counts, and the reply shows the new stage.
 - A clear gives the task a new deadline, as far off as its last checkpoint allowed, whatever its `stage_seconds`. Clearing a task that's healthy, and isn't overdue, changes nothing.
 - Postponing a host by 1 to 86,400 seconds gives `until`, by the database's clock, to each of its tasks whose deadline is earlier. That's all that changes, and only that once: the next accepted checkpoint, escalation, or clear of a task that isn't healthy sets the deadline as usual, even if that's earlier.
-- A postponement takes the tasks that the host has as it begins, one at a time, earliest deadline first. If one that it has to change is held or stuck (below), it fails, but only once the host's other tasks have been postponed. Its `task_busy` is then a 500, and a 503 only if nothing was saved. Sending it again counts from the new time, even under the same `Idempotency-Key`.
+- A postponement takes the tasks that the host has as it begins, a hundred at a time, earliest deadline first, and may take up to an hour. If one that it has to change is held or stuck (below), it fails, but only once the host's other tasks have been postponed. Its `task_busy` is then a 500, and a 503 only if nothing was saved. Sending it again counts from the new time, even under the same `Idempotency-Key`.
 - A postponement is logged as it begins, with the operator's name, the host and `until`, so one that fails partway is logged too. Nothing else records it.
 - Retiring a task, at any stage, ends it for good and frees its name. It keeps its stage, run, sequence number and history, gets no entry for being retired, and has no deadline. It's only listed under `?retired=true`, and can still be read by id.
 - Retiring a task again changes nothing. Clearing a retired task gets 409 `task_retired`, but a repeat of an earlier clear, under its `Idempotency-Key`, still gets that clear's reply.

@@ -95,24 +95,16 @@ pub fn retire(edit tx: Tx, id: Int, operator_id: Str) {
   _ = save(edit tx, locked, :retire(operator_id))
 }
 
-// Returns whether the task got `until` as its deadline.
-fn postpone(edit tx: Tx, id: Int, until: Moment) -> Bool {
-  claim before save(_, locked, event) { event == :postpone(until) and lock(id: id) returned locked }
-  claim if succeeds {
-    any save(_, locked, _) returned handled {
-      result == (handled.task.deadline == until and locked.head.task.deadline != until)
-    }
-  }
-
-  locked = lock(edit tx, id)
-  handled = save(edit tx, locked, :postpone(until))
-  handled.task.deadline == until and locked.head.task.deadline != until
-}
-
 // ## Postponing a host
 
-// Returns how many of the host's tasks got `until` as their deadline. Each has a transaction of its
-// own, so that a host with many doesn't keep them all locked.
+// How many tasks got the new deadline, and the ids of those that couldn't be changed.
+data Tally { postponed: Int = 0, held: List<Int> = [], stuck: List<Int> = [] }
+
+// Tasks in one transaction. More would keep their checkpoints waiting for longer.
+const batch_size = 100
+
+// Returns how many of the host's tasks got `until` as their deadline. A task that's held or stuck
+// mustn't get the others halted, so it only fails the request once they've all been tried.
 pub fn postpone_host(host: Str, until: Moment) -> Int {
   claim before postpone(_, _, given) { given == until }
 
@@ -121,36 +113,43 @@ pub fn postpone_host(host: Str, until: Moment) -> Int {
     select id from {tasks()} where host = {host} and retired_at is null and deadline < {until}
     order by deadline, id
     """)
-
-  // A task that's held or stuck mustn't get the host's others halted. So it only fails the request
-  // once they've all been tried.
-  var postponed = 0, stuck: error.Error? = none
+  var total = Tally {}
   var pauses = backoff.Backoff(max_attempts: 18, first_delay: 10ms, max_delay: 500ms)
   loop {
-    var held = List<Int>()
-    for id in waiting {
-      is_postponed = db.transaction(tx => postpone(edit tx, id, until)) catch e {
-        if e.code == "task_busy" {
-          held.push(id)
-        } else if e.status == 500 {
-          stuck = e
-        } else {
-          fail e
-        }
-
-        continue
-      }
-
-      if is_postponed { postponed += 1 }
+    for ids in waiting.chunks(batch_size) {
+      batch = db.transaction(tx => postpone(edit tx, ids, until))
+      total.postponed += batch.postponed
+      total.held += batch.held
+      total.stuck += batch.stuck
     }
 
-    waiting = held
-    if waiting.is_empty() or not pauses.wait() { break }
+    if total.held.is_empty() or not pauses.wait() { break }
+    waiting = replace(edit total.held, [])
   }
 
-  if stuck is some(e) { fail e }
-  if not waiting.is_empty() { fail task_busy() }
-  postponed
+  if total.stuck.first() is some(id) { fail task_stuck(id) }
+  if not total.held.is_empty() { fail task_busy() }
+  total.postponed
+}
+
+fn postpone(edit tx: Tx, ids: [Int], until: Moment) -> Tally {
+  claim before save_each(_, locked, event) {
+    event == :postpone(until) and lock_free(ids: ids) returned locked
+  }
+
+  locked = lock_free(edit tx, ids)
+  var tally = Tally { held: ids.filter(id => not locked.any(it => it.id == id)) }
+  for i, handled in save_each(edit tx, locked, :postpone(until)) {
+    if handled is some(done) {
+      if done.task.deadline == until and locked[i].head.task.deadline != until {
+        tally.postponed += 1
+      }
+    } else {
+      tally.stuck.push(locked[i].id)
+    }
+  }
+
+  tally
 }
 
 // ## Watching deadlines
@@ -246,6 +245,11 @@ fn lock(edit tx: Tx, id: Int) -> Locked {
   error.found(try_lock(edit tx, Tasks.rows().where("id = {id}")))
 }
 
+// Locks those of the tasks that nobody else holds.
+fn lock_free(edit tx: Tx, ids: [Int]) -> List<Locked> {
+  tx.all<Locked>("select * from {Tasks.rows()} where id = any({ids}) for update skip locked")
+}
+
 fn lock_or_add(edit tx: Tx, host: Str, name: Str) -> Locked {
   by_name = Tasks.rows().where("host = {host} and name = {name} and retired_at is null")
   if try_lock(edit tx, by_name) is some(locked) { return locked }
@@ -265,7 +269,6 @@ fn lock_or_add(edit tx: Tx, host: Str, name: Str) -> Locked {
 // A task with the end of its history: the latest entry, and the places for the next two. A history
 // has no limit, so loading all of it would make a troubled task slower at every checkpoint.
 data Recent {
-  id: Int,
   head: Head = Head {},
   latest: Change? = none,
   first: Change? = none,
@@ -280,7 +283,9 @@ fn Recent.is_consistent(self) -> Bool {
     and @head.task.stage == (@latest?.to_stage else :healthy)
 }
 
-fn Recent.record(edit self, event: Event, now: Moment) -> Handled {
+fn task_stuck(id: Int) -> error.Error { error.other("task {id}'s stage doesn't match its history") }
+
+fn Recent.record(edit self, id: Int, event: Event, now: Moment) -> Handled {
   // What's saved and what's returned are both just what the rules give. The new entries are in
   // order with no gap, and those that were there stay as they are.
   claim succeeds == (old self).is_consistent()
@@ -300,10 +305,7 @@ fn Recent.record(edit self, event: Event, now: Moment) -> Handled {
     @head.task.stage == ((@second else @first else @latest)?.to_stage else :healthy)
   }
 
-  if not @is_consistent() {
-    fail error.other("task {@id}'s stage doesn't match its history")
-  }
-
+  if not @is_consistent() { fail task_stuck(id) }
   handled = escalation.handle(@head.task, event, now)
   @head.task = handled.task
   @past_run = handled.past_run
@@ -335,8 +337,31 @@ fn past_run_table(edit past_run: PastRun?, edit stored: db_group.Tables) {
   stored.lock_by(["task_id"])
 }
 
+fn Recent.add_groups(
+  edit self,
+  edit groups: db_group.Groups,
+  locked: Locked,
+  event: Event,
+  now: Moment,
+) {
+  (id, count, run) = (locked.id, locked.head.change_count, locked.head.task.run)
+  groups.add(db_group.key(["{id}"]), edit @head, head_table, head => head.task.is_valid())
+  groups.add(db_group.key(["{id}", "{count}"]), edit @latest, change_table, _ => true)
+  groups.add(db_group.key(["{id}", "{count + 1}"]), edit @first, change_table, _ => true)
+
+  // Only a late request can add two entries, so no other event pays to read the second place.
+  // The same goes for a higher run, and the place for the last one's record.
+  if event is not :deadline_check and locked.head.task.is_overdue(now) {
+    groups.add(db_group.key(["{id}", "{count + 2}"]), edit @second, change_table, _ => true)
+  }
+
+  if event is :checkpoint(checkpoint) and checkpoint.run > run {
+    groups.add(db_group.key(["{id}", "{run}"]), edit @past_run, past_run_table, _ => true)
+  }
+}
+
 fn save(edit tx: Tx, locked: Locked, event: Event) -> Handled {
-  claim before Recent.record(_, recorded, at) {
+  claim before Recent.record(_, _, recorded, at) {
     recorded == event and last Tx.one<Moment> returned some(at)
   }
 
@@ -345,48 +370,62 @@ fn save(edit tx: Tx, locked: Locked, event: Event) -> Handled {
   // All copies of the server share the database's clock. It's read once the lock is held, so that a
   // history's times are in order.
   now = row.required(tx.one<Moment>("select clock_timestamp()"))
-  (id, count, run) = (locked.id, locked.head.change_count, locked.head.task.run)
-
-  // Only a late request can add two entries, so no other event pays to read the second place.
-  // The same goes for a higher run, and the place for the last one's record.
-  is_late = event is not :deadline_check and locked.head.task.is_overdue(now)
-  is_higher_run = event is :checkpoint(checkpoint) and checkpoint.run > run
-  (handled, saved) = db_group.update_several(
+  (handled, _) = db_group.update_several(
     edit tx,
-    Recent { id },
-    (recent, groups) => {
-      groups.add(db_group.key(["{id}"]), edit recent.head, head_table, head => head.task.is_valid())
-      groups.add(db_group.key(["{id}", "{count}"]), edit recent.latest, change_table, _ => true)
-      groups.add(db_group.key(["{id}", "{count + 1}"]), edit recent.first, change_table, _ => true)
-      if is_late {
-        groups.add(
-          db_group.key(["{id}", "{count + 2}"]),
-          edit recent.second,
-          change_table,
-          _ => true,
-        )
-      }
-
-      if is_higher_run {
-        groups.add(db_group.key(["{id}", "{run}"]), edit recent.past_run, past_run_table, _ => true)
-      }
-    },
+    Recent {},
+    (recent, groups) => recent.add_groups(edit groups, locked, event, now),
     recent => {
       // The library stores what this leaves, and reads it back to check. The proofs stop there.
       claim if succeeds {
         recent.head.task == result.task and recent.past_run == result.past_run
       }
 
-      recent.record(event, now)
+      recent.record(locked.id, event, now)
     },
   )
 
-  for entry in [saved.first, saved.second] {
-    change = entry else continue
-    tx.log_after_commit(
-      "task {id} ({locked.name} on {locked.host}) is now at {change.to_stage}: {change.cause}"
-    )
+  log_changes(edit tx, locked, handled)
+  handled
+}
+
+// Like `save` for each task, in far fewer statements. One that's stuck is left alone, and gets
+// none.
+fn save_each(edit tx: Tx, all_locked: [Locked], event: Event) -> List<Handled?> {
+  claim before Recent.record(_, _, recorded, at) {
+    recorded == event and last Tx.one<Moment> returned some(at)
   }
 
-  handled
+  now = row.required(tx.one<Moment>("select clock_timestamp()"))
+  results = db_group.update_each(
+    edit tx,
+    all_locked,
+    Recent {},
+    (recent, groups, locked) => recent.add_groups(edit groups, locked, event, now),
+    (recent, locked) => {
+      claim if succeeds {
+        if result is some(handled) {
+          recent.head.task == handled.task
+        } else {
+          recent == old recent
+        }
+      }
+
+      if recent.is_consistent() { some(recent.record(locked.id, event, now)) } else { none }
+    },
+  )
+
+  for i, result in results {
+    if result is some(handled) { log_changes(edit tx, all_locked[i], handled) }
+  }
+
+  results
+}
+
+fn log_changes(edit tx: Tx, locked: Locked, handled: Handled) {
+  for entry in [handled.miss, handled.recovery] {
+    change = entry else continue
+    tx.log_after_commit(
+      "task {locked.id} ({locked.name} on {locked.host}) is now at {change.to_stage}: {change.cause}"
+    )
+  }
 }

@@ -24,18 +24,18 @@ import ./oversight
 import ./reports
 
 // Apart from the library's own tables, only these write to the database. So once a task has been
-// added, it only changes in `ledger.save`.
-claim never uses Db.write except [ledger.save, ledger.lock_or_add, hosts.add_host]
+// added, it only changes in `ledger.save` or `ledger.save_each`.
+claim never uses Db.write except [ledger.save, ledger.save_each, ledger.lock_or_add, hosts.add_host]
 
 // Each kind of event has one way in, whose own claims say what it passes on.
 claim never uses ledger.save except [
   ledger.report,
   ledger.clear,
   ledger.retire,
-  ledger.postpone,
   ledger.check_deadline,
 ]
 
+claim never uses ledger.save_each except [ledger.postpone]
 claim never uses ledger.lock_or_add except [ledger.report]
 claim never uses ledger.report except [reports.report]
 claim never uses ledger.clear except [oversight.clear_task]

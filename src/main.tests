@@ -1061,7 +1061,11 @@ test "a late postponement counts the miss, even if it gets there before the job"
       missed = deadline_of(root, id)
       move_clock(16m)
       expect history_of(root, id).size == index  // The job hasn't noticed yet.
+      since = checkpoint()
       until = expect_postponed(root, "web", seconds, count)
+      expect since.was_logged(
+        "task {id} (backup on web) is now at {stages[index + 1]}: missed_deadline"
+      )
       expect (deadline_of(root, id) == until) == (count == 1)
       wait(2s)
       expect history_of(root, id) == every_miss[..index + 1]
@@ -1069,6 +1073,31 @@ test "a late postponement counts the miss, even if it gets there before the job"
     }
 
     expect deadline_of(root, id) is none
+  })
+}
+
+test "a host with many tasks is postponed in full, most urgent first, however long that takes" {
+  set_time_limit(2m)
+  with_server(() => {
+    root = log_in("root")
+    _ = add_host(root, "web")
+    expect is_saved([
+      """
+        insert into task (host, name, sequence, interval_seconds, deadline)
+        select 'web', 'task ' || n, 1, 600, now() + case when n = 450 then 15 else 600 end * interval '1 second'
+        from generate_series(1, 450) n
+        """,
+    ])
+
+    set_peer("sql", :slow(200ms))
+    started = checkpoint().since
+    reply = postpone(root, "web", 900)
+    expect checkpoint().since - started > 30_000 and reply.int_at("postponed") == 450
+
+    set_peer("sql", :ok)
+    until = time_at(reply, "until")
+    expect test_db.rows("select id from task where deadline = {until} and stage = 'healthy'").size
+      == 450
   })
 }
 

@@ -23,6 +23,10 @@ pub fn add_routes(edit router: http.Router<Text>) {
   router.with(ledger.may_wait, group => {
     group.write("POST /tasks/:id/clear", clear_once)
     group.write("POST /tasks/:id/retire", retire_when_free)
+  })
+
+  // A host may have any number of tasks, and a retry has to go through them all again.
+  router.with(http.Options { time_limit: 1h }, group => {
     group.write("POST /hosts/:name/postpone", postpone_host)
   })
 }
