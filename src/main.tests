@@ -722,6 +722,22 @@ test "a restarted task counts from 1 again, and its earlier run is ignored from 
   })
 }
 
+test "a task that reports after every restart is never isolated" {
+  with_server(() => {
+    root = log_in("root")
+    web = new_host(root, "web")
+    id = report_run(web, "pump", 0, 1, 2).int_at("task_id")
+    var expected = List<Text>()
+    for run in 1..=6 {
+      expect becomes_true(6s, () => stage_of(root, id) == "restart")
+      expect is_accepted(report_run(web, "pump", run, 1, 2))
+      expected += every_miss[..2] + ["checkpoint healthy"]
+    }
+
+    expect history_of(root, id) == expected
+  })
+}
+
 test "a new run gets its deadline, even at the sequence number that the last run ended on" {
   with_server(() => {
     web = new_host(log_in("root"), "web")
@@ -1737,6 +1753,43 @@ test "a deadline, a clear and two retires that meet count one miss and one retir
   })
 }
 
+test "a deadline and two postponements that meet count one miss, and leave the later time" {
+  with_server(() => {
+    root = log_in("root")
+    id = report(new_host(root, "web"), "backup", 1).int_at("task_id")
+    (longer, shorter) = simulate(only: [], () => {
+      move_clock(11s)
+      wait(each(0ms, 500ms))
+      tasks.all(() => postpone(root, "web", 900), () => postpone(root, "web", 600))
+    })
+
+    wait(2s)
+    expect longer.int_at("postponed") == 1 and shorter.status() == 200
+    expect deadline_of(root, id) == time_at(longer, "until")
+    expect history_of(root, id) == every_miss[..1]
+  })
+}
+
+test "a checkpoint that races a postponement is kept, and its deadline is only ever put off" {
+  with_server(() => {
+    root = log_in("root")
+    web = new_host(root, "web")
+    ids = ["sooner", "later"].map(name => report(web, name, 1, 600).int_at("task_id"))
+    (reply, sooner, later) = simulate(only: [], () => {
+      tasks.all(
+        () => postpone(root, "web", 900),
+        () => report(web, "sooner", 2, 300),
+        () => report(web, "later", 2, 9_000),
+      )
+    })
+
+    expect reply.status() == 200 and column(root.get("/tasks"), "sequence") == ["2", "2"]
+    deadline = deadline_of(root, ids[0])
+    expect deadline == time_at(sooner, "deadline") or deadline == time_at(reply, "until")
+    expect deadline_of(root, ids[1]) == time_at(later, "deadline")
+  })
+}
+
 // A fault can last for minutes, so these deadlines are hours apart.
 fn miss_and_recover_under_faults(replay: Str = "") {
   with_server(() => {
@@ -1778,6 +1831,28 @@ test "whatever fails, a new run that's sent again begins once, and the last is o
     expect runs.map(it => (it.run, it.sequence)) == [(2, 1), (1, 500)]
     expect runs[1].ended_at == runs[0].started_at
     if first.end is :status(200) { expect runs[0].started_at == accepted_at(first, 7_200) }
+  })
+}
+
+test "whatever fails, a postponement that's answered is saved, and it's safe to send again" {
+  set_time_limit(5m)
+  with_server(() => {
+    root = log_in("root")
+    web = new_host(root, "web")
+    ids = ["backup", "index"].map(name => report(web, name, 1, 7_200).int_at("task_id"))
+    first = simulate(() => postpone(root, "web", 36_000))
+
+    expect becomes_true(2m, () => root.get("/tasks").end is :status(200))
+    if first.end is :status(200) {
+      expect first.int_at("postponed") == 2
+      for id in ids { expect deadline_of(root, id) == time_at(first, "until") }
+    }
+
+    expect becomes_true(2m, () => postpone(root, "web", 36_000).end is :status(200))
+    for id in ids {
+      expect root.get("/tasks/{id}").is_time_near("deadline", 10h)
+        and history_of(root, id).is_empty()
+    }
   })
 }
 
@@ -2135,6 +2210,11 @@ table StageLength | lasts: Int? {
   long            | 3
 }
 
+table ModelDelay | lasts: Int {
+  short          | 1
+  long           | 5
+}
+
 // The steps are from the task's numbers, except that a higher run counts from 1 again.
 data ModelReport {
   run_step: Step = 0,
@@ -2143,7 +2223,13 @@ data ModelReport {
   stages: StageLength = :left_out,
 }
 
-type Action = keep_silent | report(ModelId, ModelReport) | clear(ModelId) | retire(ModelId) | crash
+type Action =
+  | keep_silent
+  | report(ModelId, ModelReport)
+  | clear(ModelId)
+  | retire(ModelId)
+  | postpone(ModelId, ModelDelay)
+  | crash
 
 // An action that follows an hour's jump usually gets there before the job does.
 data Turn { is_hour_later: Bool, action: Action }
@@ -2298,6 +2384,21 @@ fn compare_with_model(turns: [Turn]) {
           task.end_run("retired", now)
           task.expect_shown_to_operator(retire(root, task.id), started)
         }
+        :postpone(it, delay) => {
+          // With the extra ten minutes, `until` is later than any deadline in its half hour.
+          reply = postpone(root, ["web", "mail"][it.host], delay.lasts * 1_800 + 600)
+          until = now + delay.lasts
+          var count = 0
+          for edit task in model {
+            if task.name.host == it.host and task.deadline is some(deadline) and deadline <= until {
+              task.deadline = until
+              count += 1
+            }
+          }
+
+          expect reply.int_at("postponed") == count
+          expect half_hours(started, time_at(reply, "until")) == until
+        }
         :crash => {
           kill()
           start([])
@@ -2368,4 +2469,12 @@ test "the server agrees with the model on each event, at each stage of waiting f
   )
   finish_turn = Turn { is_hour_later: false, action: :report(:web_backup, done) }
   compare_with_model([finish_turn] + silence + [Turn { is_hour_later: true, action }])
+}
+
+test "the server agrees with the model on a postponement, on time or late, at each stage" {
+  set_time_limit(10m)
+  hour = Turn { is_hour_later: true, action: :keep_silent }
+  event = Turn { is_hour_later: each(false, true), action: :postpone(:web_backup, :long) }
+  shorter = Turn { is_hour_later: true, action: :postpone(:web_backup, :short) }
+  compare_with_model(List.filled(each(0..5), hour) + [event, shorter, hour, hour])
 }

@@ -4,7 +4,7 @@
 Every history then has to replay to its task's stage. Next, psql holds one task's row, which mustn't
 stop the others being watched or reporting. Then a copy starts with DISABLE_ADMIN while that admin is
 busy on the other. Last, retires on one copy race with checkpoints on the other, and one task's runs
-race on both.
+race on both, as do two postponements of a host with thousands of tasks.
 """
 import http.client
 import json
@@ -219,6 +219,33 @@ def check_run_races(pool, operator, key):
     print(f"{len(runs)} of 300 racing runs were accepted")
 
 
+def check_postponing(pool, operator, report):
+    """The longer postponement must reach every task, and another host's checkpoints must go on."""
+    count = 5_000
+    call(PORTS[0], "POST", "/hosts", operator, {"name": "many"}, expect=201)
+    add_tasks = f"""
+        insert into task (host, name, sequence, interval_seconds, deadline)
+        select 'many', 'task ' || n, 1, 600, now() + interval '10 minutes' from generate_series(1, {count}) n
+        """
+    subprocess.run(["psql", "-Xq", os.environ["DATABASE_URL"], "-c", add_tasks], check=True)
+
+    started = time.monotonic()
+    longer, shorter = [
+        pool.submit(call, port, "POST", "/hosts/many/postpone", operator, {"seconds": seconds})
+        for port, seconds in zip(PORTS, [86_400, 3_600])
+    ]
+    other = report(PORTS[0], "bystander", 0, 600)
+    while not (longer.done() and shorter.done()):
+        assert call(PORTS[0], "GET", f"/tasks/{other['task_id']}", operator)["deadline"] == other["deadline"]
+        other = report(PORTS[0], "bystander", other["sequence"] + 1, 600)
+        assert other["accepted"], other
+    print(f"{count} tasks were postponed twice in {time.monotonic() - started:.1f} s")
+
+    assert longer.result()["postponed"] == count >= shorter.result()["postponed"]
+    deadlines = [task["deadline"] for task in all_pages("/tasks?host=many", operator)]
+    assert deadlines == [longer.result()["until"]] * count
+
+
 def run(servers, pool):
     wait_until("both servers are up", lambda: all(map(is_up, PORTS)))
     root = call(PORTS[0], "POST", "/login", body={"name": "root", "password": PASSWORD})["token"]
@@ -274,6 +301,7 @@ def run(servers, pool):
     with ThreadPoolExecutor(8) as racers:
         check_retire_races(racers, second, report)
         check_run_races(racers, second, key)
+        check_postponing(racers, second, report)
 
     servers[0].terminate()
     assert servers[0].wait(30) == 0
