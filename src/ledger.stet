@@ -404,9 +404,10 @@ fn save_each(edit tx: Tx, all_locked: [Locked], event: Event) -> List<Handled?> 
     (recent, locked) => {
       claim if succeeds {
         if result is some(handled) {
-          recent.head.task == handled.task
+          handled == escalation.handle((old recent).head.task, event, now)
+            and recent.head.task == handled.task
         } else {
-          recent == old recent
+          recent == old recent and not recent.is_consistent()
         }
       }
 
