@@ -6,7 +6,7 @@ import server/access_test { Customer }
 import server/db { Schema }
 import server/scenarios {
   Reply, TestClient, anonymous, as_user, becomes_true, checkpoint, count_writes_containing, kill,
-  move_clock, set_peer, start, wait,
+  move_clock, set_peer, silence_connections, start, wait,
 }
 import server/test_db
 import server/two_worlds
@@ -2180,6 +2180,74 @@ test "a held task only fails a postponement that has to change it" {
     while_holding(holding(:locked), () => {
       _ = expect_postponed(root, "web", 900, count: 0)
       expect postpone(root, "mail", 900).status() == 503
+    })
+  })
+}
+
+// ## Trouble with the database
+
+// Reports as a live task does, for `time`, and then finishes.
+fn keep_reporting(host: TestClient, task: Str, time: Duration) {
+  ends = checkpoint().since + time.ms()
+  var sequence = 1
+  while checkpoint().since < ends {
+    body = in_run(task, 0, sequence).put("due_in_seconds", 3).put("stage_seconds", 1)
+    if send(host, body).status() >= 500 {
+      wait(200ms)
+    } else {
+      sequence += 1
+      wait(1s)
+    }
+  }
+
+  expect is_accepted(finish(host, task, sequence))
+}
+
+// Runs `scene` once the host has `count` live tasks, which go on for `time`.
+fn with_live_tasks(host: TestClient, count: Size, time: Duration, scene: fn()) {
+  _ = tasks.all(
+    () => {
+      wait(2s)
+      scene()
+    },
+    () => tasks.map_index(count, i => {
+      wait(1s * i / count)
+      keep_reporting(host, "live {i}", time)
+    }),
+  )
+}
+
+fn count_live_past_warn() -> Int {
+  test_db.rows("""
+    select distinct id from task join stage_change on task_id = id
+    where name like 'live %' and to_stage not in ('healthy', 'warn')
+    """).size
+}
+
+fn report_and_die(host: TestClient, task: Str) -> Int {
+  send(host, in_run(task, 0, 1).put("due_in_seconds", 3).put("stage_seconds", 1)).int_at("task_id")
+}
+
+// The open connections go silent for good, and for `time` new ones get `response`.
+fn fail_over(response: scenarios.PeerResponse, time: Duration) {
+  silence_connections("sql")
+  set_peer("sql", response, optional: true)
+  wait(time)
+  set_peer("sql", :ok)
+}
+
+test "a failover gets no live task past warn, and a dead one is still halted" {
+  set_time_limit(5m)
+  response: scenarios.PeerResponse = each(:drop, :stall)
+  with_server(() => {
+    root = log_in("root")
+    (first, second) = (new_host(root, "edge-1"), new_host(root, "edge-2"))
+    with_live_tasks(first, 20, 77s, () => {
+      dead = report_and_die(second, "dead")
+      fail_over(response, 15s)
+      wait(1m)
+      expect count_live_past_warn() == 0 and count_tasks_at("healthy") == 20
+      expect history_of(root, dead) == every_miss
     })
   })
 }
