@@ -2186,36 +2186,46 @@ test "a held task only fails a postponement that has to change it" {
 
 // ## Trouble with the database
 
-// Reports as a live task does, for `time`, and then finishes.
-fn keep_reporting(host: TestClient, task: Str, time: Duration) {
+// How a live task reports. Each of these keeps to its deadlines, which are three seconds off. One
+// that sends each checkpoint twice is like one whose reply was lost.
+table Rhythm   | pause: Duration | copies: Int {
+  steady       | 1s              | 1
+  just_in_time | 2_900ms         | 1
+  repeating    | 1_400ms         | 2
+}
+
+// Reports for `time`, and then finishes.
+fn keep_reporting(host: TestClient, task: Str, rhythm: Rhythm, time: Duration) {
   ends = checkpoint().since + time.ms()
-  var sequence = 1
+  var answered = 0
   while checkpoint().since < ends {
-    body = in_run(task, 0, sequence).put("due_in_seconds", 3).put("stage_seconds", 1)
-    if send(host, body).status() >= 500 {
+    body = in_run(task, 0, answered / rhythm.copies).put("due_in_seconds", 3)
+    if send(host, body.put("stage_seconds", 1)).status() >= 500 {
       wait(200ms)
     } else {
-      sequence += 1
-      wait(1s)
+      answered += 1
+      wait(rhythm.pause)
     }
   }
 
-  expect is_accepted(finish(host, task, sequence))
+  expect is_accepted(finish(host, task, answered + 1))
 }
 
-// Runs `scene` once the host has `count` live tasks, which go on for `time`.
-fn with_live_tasks(host: TestClient, count: Size, time: Duration, scene: fn()) {
+// Runs `scene` once the host has a live task for each of `rhythms`. They go on for `time`.
+fn with_live_tasks(host: TestClient, rhythms: [Rhythm], time: Duration, scene: fn()) {
   _ = tasks.all(
     () => {
-      wait(2s)
+      wait(4s)
       scene()
     },
-    () => tasks.map_index(count, i => {
-      wait(1s * i / count)
-      keep_reporting(host, "live {i}", time)
+    () => tasks.map_index(rhythms.size, i => {
+      wait(3s * i / rhythms.size)
+      keep_reporting(host, "live {i}", rhythms[i], time)
     }),
   )
 }
+
+const mixed_rhythms: List<Rhythm> = List.filled_by(12, i => Rhythm.all[i % 3])
 
 fn count_live_past_warn() -> Int {
   test_db.rows("""
@@ -2228,9 +2238,7 @@ fn report_and_die(host: TestClient, task: Str) -> Int {
   send(host, in_run(task, 0, 1).put("due_in_seconds", 3).put("stage_seconds", 1)).int_at("task_id")
 }
 
-// The open connections go silent for good, and for `time` new ones get `response`.
-fn fail_over(response: scenarios.PeerResponse, time: Duration) {
-  silence_connections("sql")
+fn interrupt(response: scenarios.PeerResponse, time: Duration) {
   set_peer("sql", response, optional: true)
   wait(time)
   set_peer("sql", :ok)
@@ -2242,13 +2250,33 @@ test "a failover gets no live task past warn, and a dead one is still halted" {
   with_server(() => {
     root = log_in("root")
     (first, second) = (new_host(root, "edge-1"), new_host(root, "edge-2"))
-    with_live_tasks(first, 20, 77s, () => {
+    with_live_tasks(first, List.filled(20, Rhythm.steady), 80s, () => {
       dead = report_and_die(second, "dead")
-      fail_over(response, 15s)
+      silence_connections("sql")
+      interrupt(response, 15s)
       wait(1m)
       expect count_live_past_warn() == 0 and count_tasks_at("healthy") == 20
       expect history_of(root, dead) == every_miss
     })
+  })
+}
+
+test "no outage gets a live task past warn, or delays a dead one for more than a minute" {
+  set_time_limit(10m)
+  response: scenarios.PeerResponse = each(:down, :drop, :stall)
+  time = each(100ms, 5s, 40s)
+  with_server(() => {
+    root = log_in("root")
+    web = new_host(root, "web")
+    with_live_tasks(web, mixed_rhythms, time + 1m, () => {
+      dead = report_and_die(web, "dead")
+      if response is not :down { silence_connections("sql") }
+      interrupt(response, time)
+      wait(1m)
+      expect history_of(root, dead) == every_miss
+    })
+
+    expect count_live_past_warn() == 0
   })
 }
 
