@@ -2,7 +2,9 @@
 // the task's row locked.
 import backoff
 import error
+import logging
 import sql { Row }
+import tasks { limit_waits }
 import server/auth
 import server/db { Tx }
 import server/db_group
@@ -15,6 +17,7 @@ import server/row
 import server/row_ids
 import server/tables
 import ./escalation { Change, Checkpoint, Event, Handled, PastRun, Task }
+import ./trouble
 
 // ## Reading
 
@@ -154,12 +157,56 @@ fn postpone(edit tx: Tx, ids: [Int], until: Moment) -> Tally {
 
 // ## Watching deadlines
 
-// Escalates each task whose deadline passes, until the server stops.
+// How long a stuck task is left out of the checks, so that it doesn't hold up the others.
+const stuck_pause = 30s
+
+// Escalates each task whose deadline has passed while it could be heard, until the server stops.
+// `jobs_sql.times` can't do this, since it goes by the clock alone.
 pub fn watch_deadlines() {
-  deadlines = jobs_sql.times(Tasks.whole(), "deadline", key: "id")
-  deadlines.when_due((_: Text, edit tx: Tx, id: Str) => {
-    check_deadline(edit tx, id.to_int() else panic("a task's id is an integer"))
-  })
+  var stuck = Map<Int, MonotonicTime>()
+  while trouble.wait_for_look() {
+    stuck.retain((_, found_at) => Clock.monotonic() - found_at < stuck_pause)
+    check_overdue(edit stuck) catch e { logging.error("deadlines couldn't be checked: {e}") }
+  }
+}
+
+fn check_overdue(edit stuck: Map<Int, MonotonicTime>) {
+  claim before check_batch(_, given, _) { last trouble.heard_until returned some(given) }
+
+  while trouble.heard_until() is some(heard_until) {
+    skipped = stuck.keys()
+
+    // Without a time limit, a connection that has gone silent could keep this waiting.
+    batch = limit_waits(30s, () => db.transaction(tx => check_batch(edit tx, heard_until, skipped)))
+    for id in batch.stuck {
+      logging.error("a deadline couldn't be checked: {task_stuck(id)}")
+      stuck[id] = Clock.monotonic()
+    }
+
+    if not batch.is_full { return }
+  }
+}
+
+data Checked { is_full: Bool, stuck: List<Int> = [] }
+
+fn check_batch(edit tx: Tx, heard_until: Moment, skipped: [Int]) -> Checked {
+  claim before save_each(_, locked, event) {
+    event is :deadline_check and lock_most_urgent returned locked
+  }
+
+  claim if succeeds { save_each returned _ }
+
+  locked = lock_most_urgent(
+    edit tx,
+    Tasks.rows()
+      .where("deadline <= {heard_until} and id not in (select unnest({skipped}::int8[]))"),
+  )
+  var checked = Checked { is_full: locked.size == batch_size }
+  for i, handled in save_each(edit tx, locked, :deadline_check) {
+    if handled is none { checked.stuck.push(locked[i].id) }
+  }
+
+  checked
 }
 
 fn check_deadline(edit tx: Tx, id: Int) {
@@ -189,7 +236,9 @@ TasksByHost is tables.OfSecondOwner {
 pub fn catch_up_by_host() {
   jobs_sql.run_due_as_owner(
     "late_deadlines",
-    () => TasksByHost.whole(Tasks.whole()).due_when("deadline < now() - interval '0.5 seconds'"),
+    () => TasksByHost.whole(Tasks.whole()).due_when(
+      "deadline < now() - interval '0.5 seconds' and deadline <= {trouble.heard_until()}"
+    ),
     "deadline",
     once_per: "id",
     check_late_deadline,
@@ -248,6 +297,13 @@ fn lock(edit tx: Tx, id: Int) -> Locked {
 // Locks those of the tasks that nobody else holds.
 fn lock_free(edit tx: Tx, ids: [Int]) -> List<Locked> {
   tx.all<Locked>("select * from {Tasks.rows()} where id = any({ids}) for update skip locked")
+}
+
+// Locks a batch of those tasks that nobody else holds, earliest deadline first.
+fn lock_most_urgent(edit tx: Tx, among: sql.Writable<Tasks, sql.Everyone>) -> List<Locked> {
+  tx.all<Locked>(
+    "select * from {among} order by deadline, id limit {batch_size} for update skip locked"
+  )
 }
 
 fn lock_or_add(edit tx: Tx, host: Str, name: Str) -> Locked {

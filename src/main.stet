@@ -2,7 +2,7 @@
 //
 // escalation.stet has the rules, ledger.stet applies them to stored tasks, and database.stet has
 // the tables. Hosts call the routes in reports.stet, and operators call those in oversight.stet,
-// hosts.stet and operators.stet.
+// hosts.stet and operators.stet. trouble.stet notices when tasks may not have been heard.
 
 import cores
 import settings
@@ -22,6 +22,7 @@ import ./ledger
 import ./operators
 import ./oversight
 import ./reports
+import ./trouble
 
 // Apart from the library's own tables, only these write to the database. So once a task has been
 // added, it only changes in `ledger.save` or `ledger.save_each`.
@@ -35,7 +36,7 @@ claim never uses ledger.save except [
   ledger.check_deadline,
 ]
 
-claim never uses ledger.save_each except [ledger.postpone]
+claim never uses ledger.save_each except [ledger.postpone, ledger.check_batch]
 claim never uses ledger.lock_or_add except [ledger.report]
 claim never uses ledger.report except [reports.report]
 claim never uses ledger.clear except [oversight.clear_task]
@@ -43,7 +44,9 @@ claim never uses ledger.retire except [oversight.retire_task]
 claim never uses ledger.postpone except [ledger.postpone_host]
 claim never uses ledger.postpone_host except [oversight.postpone_host]
 
-fn add_routes(edit router: http.Router<Text>) {
+fn add_routes(edit router: http.Router<Text>, opened: db.Database) {
+  from opened
+
   // A stranger can only log in or ask whether the server is up.
   claim before http.Router.adds(_, route, _) {
     route.entry is :credential | :staff or route.text is "POST /login" | "GET /healthz"
@@ -53,6 +56,7 @@ fn add_routes(edit router: http.Router<Text>) {
   hosts.add_routes(edit router)
   reports.add_routes(edit router)
   oversight.add_routes(edit router)
+  router.background(() => trouble.keep_looking(opened))
   router.background(ledger.watch_deadlines)
   router.background(ledger.catch_up_by_host)
   router.health("/healthz", () => true)
@@ -85,7 +89,14 @@ fn main() {
 
   cores.each(config.core_count(port), _ => {
     with Db = opened, session.Sessions = session_sql.in_db() {
-      http.serve(host, port, http_config, sign_in, http.json_errors, add_routes)
+      http.serve(
+        host,
+        port,
+        http_config,
+        sign_in,
+        http.json_errors,
+        router => add_routes(edit router, opened),
+      )
     }
   })
 }

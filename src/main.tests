@@ -1791,12 +1791,13 @@ test "a checkpoint that races a postponement is kept, and its deadline is only e
 }
 
 // A fault can last for minutes, so these deadlines are hours apart.
-fn miss_and_recover_under_faults(replay: Str = "") {
+test "whatever fails, a missed deadline counts once, and a checkpoint that's sent again counts once" {
+  set_time_limit(5m)
   with_server(() => {
     root = log_in("root")
     web = new_host(root, "web")
     id = report(web, "backup", 1, 7_200).int_at("task_id")
-    first = simulate(replay: replay, () => {
+    first = simulate(() => {
       move_clock(2h)
       wait(1s)
       report(web, "backup", 2, 7_200)
@@ -1811,11 +1812,6 @@ fn miss_and_recover_under_faults(replay: Str = "") {
     move_clock(2h)
     expect becomes_true(2m, () => stage_of(root, id) == "warn")
   })
-}
-
-test "whatever fails, a missed deadline counts once, and a checkpoint that's sent again counts once" {
-  set_time_limit(5m)
-  miss_and_recover_under_faults()
 }
 
 test "whatever fails, a new run that's sent again begins once, and the last is on record" {
@@ -1857,9 +1853,22 @@ test "whatever fails, a postponement that's answered is saved, and it's safe to 
 }
 
 test "the server starts even if its connection is reset while it adds the admin" {
-  miss_and_recover_under_faults(
-    "random_fault(step, 1), random_fault(step, 2), random_fault(step, 8), random_fault(step, 9), order(3773064000), dice(943266)"
-  )
+  with_server(() => {
+    kill()
+    since = checkpoint()
+    _ = tasks.all(
+      () => while_holding("lock table st_member", () => {
+        wait(2s)
+        interrupt(:down, 100ms)
+      }),
+      () => {
+        wait(100ms)
+        start([])
+      },
+    )
+    expect since.was_logged("the connection was lost") and since.exit_codes().is_empty()
+    expect try_login("root", password_of("root")).status() == 200
+  })
 }
 
 test "deadlines are checked again once the database is back" {
