@@ -108,7 +108,9 @@ pub fn Task.is_overdue(self, now: Moment) -> Bool {
 pub fn Task.is_retired(self) -> Bool { @retired_at is not none }
 
 // A repeat isn't accepted either, or a late retry could make a dead task look healthy.
-fn Task.accepts(self, checkpoint: Checkpoint) -> Bool {
+pub fn Task.accepts(self, checkpoint: Checkpoint) -> Bool {
+  claim result == (is_live(self) and is_newer(checkpoint, self))
+
   if @is_retired() { return false }
   last = @sequence else return true
   (checkpoint.run, checkpoint.sequence) > (@run, last)

@@ -17,7 +17,7 @@ import server/row
 import server/row_ids
 import server/tables
 import ./escalation { Change, Checkpoint, Event, Handled, PastRun, Task }
-import ./trouble
+import ./trouble { Outlook }
 
 // ## Reading
 
@@ -55,18 +55,42 @@ pub fn past_runs_of(id: Int) -> sql.Rows<PastRuns> {
 pub data Reported { id: Int, is_accepted: Bool, task: Task }
 
 // A task comes into being with the first checkpoint under a name that's free.
-pub fn report(edit tx: Tx, host: Str, name: Str, checkpoint: Checkpoint) -> Reported {
+pub fn report(
+  edit tx: Tx,
+  host: Str,
+  name: Str,
+  checkpoint: Checkpoint,
+  outlook: Outlook,
+) -> Reported {
   claim before save(_, locked, event) {
     event == :checkpoint(checkpoint) and lock_or_add(host: host, name: name) returned locked
   }
 
-  claim if succeeds {
+  claim if succeeds and save.calls.size > 0 {
     save.calls.size == 1 and any save(_, locked, _) returned handled {
       result == Reported { id: locked.id, is_accepted: handled.is_accepted, task: handled.task }
     }
   }
 
+  // The rules are only skipped while the checks are paused, for a checkpoint that they'd ignore.
+  claim if succeeds and save.calls.size == 0 {
+    Outlook.heard_until(outlook, _) returned none
+      and any lock_or_add(_, on, named) returned locked {
+        on == host
+          and named == name
+          and not locked.head.task.accepts(checkpoint)
+          and result == Reported { id: locked.id, is_accepted: false, task: locked.head.task }
+      }
+  }
+
   locked = lock_or_add(edit tx, host, name)
+
+  // An ignored checkpoint is just a deadline check, so it's paused with the others. Otherwise one
+  // that's sent again after an outage would count a miss, and the task's next could count another.
+  if not locked.head.task.accepts(checkpoint) and outlook.heard_until(Clock.monotonic()) is none {
+    return Reported { id: locked.id, is_accepted: false, task: locked.head.task }
+  }
+
   handled = save(edit tx, locked, :checkpoint(checkpoint))
   Reported { id: locked.id, is_accepted: handled.is_accepted, task: handled.task }
 }

@@ -9,6 +9,7 @@ import server/owned
 import server/verbs { Verbs }
 import ./escalation { Checkpoint, Run, Seconds, Sequence, Stage }
 import ./ledger
+import ./trouble { Outlook }
 
 pub fn add_routes(edit router: http.Router<Text>) {
   // These take only a host's key, and no other route takes one.
@@ -47,14 +48,15 @@ data Receipt {
 Receipt is Json { writes_null = true }
 
 fn report_when_free(caller: SignedIn<Text>, sent: Report) -> Receipt {
-  claim before report(by, _, passed) { by.id == caller.id and passed == sent }
+  claim before report(by, _, passed, _) { by.id == caller.id and passed == sent }
   claim if succeeds { last report returned result }
 
-  ledger.when_free(tx => report(caller, edit tx, sent))
+  outlook = trouble.outlook()
+  ledger.when_free(tx => report(caller, edit tx, sent, outlook))
 }
 
-fn report(caller: SignedIn<Text>, edit tx: Tx, sent: Report) -> Receipt {
-  claim before ledger.report(_, host, name, checkpoint) {
+fn report(caller: SignedIn<Text>, edit tx: Tx, sent: Report, outlook: Outlook) -> Receipt {
+  claim before ledger.report(_, host, name, checkpoint, _) {
     api_keys_sql.lock_device returned host
       and name == sent.task
       and checkpoint.run == sent.run
@@ -107,7 +109,8 @@ fn report(caller: SignedIn<Text>, edit tx: Tx, sent: Report) -> Receipt {
     stage_seconds: sent.stage_seconds,
   }
 
-  ledger.Reported { id, is_accepted, task } = ledger.report(edit tx, host, sent.task, checkpoint)
+  ledger.Reported { id, is_accepted, task } =
+    ledger.report(edit tx, host, sent.task, checkpoint, outlook)
   Receipt {
     accepted: is_accepted,
     task_id: id,
