@@ -84,6 +84,9 @@ fn main() {
   // Each change to a task first locks its row (ledger.stet). At serializable, checkpoints for
   // different tasks would conflict with each other.
   var opened = db.open_from_settings(db.all_read_committed())
+
+  // This notices an outage that `migrate` would just wait out.
+  with Db = opened { trouble.look() }
   opened.migrate<database.Migrations>()
   with Db = opened { operators.apply_admin_settings() }
 

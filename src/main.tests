@@ -2289,6 +2289,40 @@ test "no outage gets a live task past warn, or delays a dead one for more than a
   })
 }
 
+// Checkpoints may still be waiting on another copy's silent connections.
+test "a copy that starts during an outage pauses its checks too, and logs that" {
+  with_server(() => {
+    root = log_in("root")
+    dead = report_and_die(new_host(root, "web"), "dead")
+    kill()
+    since = checkpoint()
+    _ = tasks.all(() => interrupt(:down, 5s), () => start([]))
+    wait(35s)
+    expect history_of(root, dead).is_empty() and since.was_logged("deadline checks are paused")
+    wait(25s)
+    expect history_of(root, dead) == every_miss and since.was_logged("deadline checks have resumed")
+  })
+}
+
+test "while the checks are paused, a late request counts one miss, unless it's ignored" {
+  with_server(() => {
+    root = log_in("root")
+    (web, mail) = (new_host(root, "web"), new_host(root, "mail"))
+    ids = ["reported", "cleared", "retired", "repeated"].map(name => report_and_die(web, name))
+    postponed = report_and_die(mail, "postponed")
+    interrupt(:down, 5s)
+    wait(10s)
+
+    expect is_accepted(report(web, "reported", 2, 600))
+      and not is_accepted(report(web, "repeated", 1))
+    _ = (clear(root, ids[1]), retire(root, ids[2]), expect_postponed(root, "mail", 900, count: 1))
+    expect history_of(root, ids[0]) == ["missed_deadline warn", "checkpoint healthy"]
+    expect history_of(root, ids[1]) == ["missed_deadline warn", "clear healthy"]
+    for id in [ids[2], postponed] { expect history_of(root, id) == ["missed_deadline warn"] }
+    expect history_of(root, ids[3]).is_empty()
+  })
+}
+
 // ## The server against a plain model
 // The model is written from SPEC.md and NOTES.md, and shares nothing with the server. It counts
 // time in half hours. The clock moves by hours and deadlines fall between those, so the seconds
