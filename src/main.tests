@@ -2323,6 +2323,32 @@ test "while the checks are paused, a late request counts one miss, unless it's i
   })
 }
 
+test "a lock on the table of keys, or on another host's key, gets no live task past warn" {
+  set_time_limit(5m)
+  burst = each(0, 40)
+  lock: Sql = if burst == 0 {
+    "lock table st_key"
+  } else {
+    "select id from st_key where holder = 'tenant:device:edge-2' for update"
+  }
+
+  with_server(() => {
+    root = log_in("root")
+    (first, second) = (new_host(root, "edge-1"), new_host(root, "edge-2"))
+    with_live_tasks(first, List.filled(10, Rhythm.steady), 20s, () => {
+      _ = tasks.all(
+        () => while_holding(lock, () => wait(10s)),
+        () => {
+          wait(100ms)
+          tasks.map_index(burst, i => report(second, "burst {i}", 1, 600))
+        },
+      )
+      wait(3s)
+      expect count_live_past_warn() == 0 and count_tasks_at("healthy") == 10 + burst
+    })
+  })
+}
+
 // ## The server against a plain model
 // The model is written from SPEC.md and NOTES.md, and shares nothing with the server. It counts
 // time in half hours. The clock moves by hours and deadlines fall between those, so the seconds
