@@ -2349,6 +2349,51 @@ test "a lock on the table of keys, or on another host's key, gets no live task p
   })
 }
 
+fn expect_no_harm_from(lock: Sql) {
+  root = log_in("root")
+  (web, mail) = (new_host(root, "web"), new_host(root, "mail"))
+  with_live_tasks(web, mixed_rhythms[..6], 16s, () => {
+    _ = report_and_die(mail, "dead")
+    while_holding(lock, () => wait(8s))
+  })
+
+  expect count_live_past_warn() == 0
+  wait(50s)
+  expect count_tasks_at("halt") == 1
+}
+
+// This finds the tables for itself, so it covers those that are added later.
+test "no lock on a table gets a live task past warn, or delays a dead one for more than a minute" {
+  set_time_limit(10m)
+  with_server(() => {
+    tables = test_db.rows("select tablename from pg_tables where schemaname = 'public' order by 1")
+    (name, mode) = (tables[each(0..tables.size)][0], each("access exclusive", "share"))
+    expect is_saved([
+      """
+        create function lock_table(name text, mode text) returns void language plpgsql
+        as 'begin execute format(''lock table %I in %s mode'', name, mode); end'
+        """,
+    ])
+
+    expect_no_harm_from("select lock_table({name}, {mode})")
+  })
+}
+
+table RowLock | statement: Sql {
+  key_locked  | "select id from st_key for update"
+  key_shared  | "select id from st_key for share"
+  key_edited  | "update st_key set name = 'renamed'"
+  key_deleted | "delete from st_key"
+  host_locked | "select name from host for update"
+  task_locked | "select id from task for update"
+}
+
+test "no lock on rows gets a live task past warn, or delays a dead one for more than a minute" {
+  set_time_limit(5m)
+  lock = each(RowLock.all)
+  with_server(() => expect_no_harm_from(lock.statement))
+}
+
 // ## The server against a plain model
 // The model is written from SPEC.md and NOTES.md, and shares nothing with the server. It counts
 // time in half hours. The clock moves by hours and deadlines fall between those, so the seconds
