@@ -86,7 +86,7 @@ fn main() {
   var opened = db.open_from_settings(db.all_read_committed())
 
   // This notices an outage that `migrate` would just wait out.
-  with Db = opened { trouble.look() }
+  with Db = opened { trouble.look_once() }
   opened.migrate<database.Migrations>()
   with Db = opened { operators.apply_admin_settings() }
 

@@ -2349,10 +2349,10 @@ test "a lock on the table of keys, or on another host's key, gets no live task p
   })
 }
 
-fn expect_no_harm_from(lock: Sql) {
+fn expect_no_harm_from(lock: Sql, rhythms: [Rhythm] = mixed_rhythms) {
   root = log_in("root")
   (web, mail) = (new_host(root, "web"), new_host(root, "mail"))
-  with_live_tasks(web, mixed_rhythms[..6], 16s, () => {
+  with_live_tasks(web, rhythms[..6], 16s, () => {
     _ = report_and_die(mail, "dead")
     while_holding(lock, () => wait(8s))
   })
@@ -2385,13 +2385,23 @@ table RowLock | statement: Sql {
   key_edited  | "update st_key set name = 'renamed'"
   key_deleted | "delete from st_key"
   host_locked | "select name from host for update"
-  task_locked | "select id from task for update"
 }
 
 test "no lock on rows gets a live task past warn, or delays a dead one for more than a minute" {
   set_time_limit(5m)
   lock = each(RowLock.all)
   with_server(() => expect_no_harm_from(lock.statement))
+}
+
+// This pauses nothing, so once a row is free, its task has one stage in which to send a checkpoint
+// that's accepted.
+test "holding its own row doesn't get a live task past warn" {
+  with_server(
+    () => expect_no_harm_from(
+      "select id from task for update",
+      mixed_rhythms.filter(it => it != :repeating),
+    )
+  )
 }
 
 // ## The server against a plain model

@@ -1,77 +1,133 @@
 // Notices trouble with the database, during which a task may be reporting without being heard.
 //
 // Each copy of the server takes a look twice a second. The deadline checks only go as far as the
-// latest look, so they stop the moment that trouble begins, and not once it has been noticed.
-// Nothing here goes by how hosts' requests fare, so no host can get the checks paused.
+// latest look that was clear, so they stop as trouble begins, and not once it has been noticed.
+// Nothing here counts slow or failed requests, or a host could get the checks paused by sending
+// them.
 import logging
+import sql { Row }
 import tasks
 import server/db { Db }
 
 const look_interval = 500ms
 
-// A look that takes longer than this has failed.
+// It's trouble if a look takes longer than this, or if a lock that was waited for lasts as long.
 const patience = 2s
 
 // How long the checks stay paused after trouble. A checkpoint may wait on a silent connection for
 // all of its 30 seconds, here or on another copy, and then has to be sent again.
 const settling_time = 45s
 
-// What this copy knows of the database.
+// ## What this copy knows
+
 pub type Outlook {
-  looked_at: MonotonicTime = MonotonicTime.distant_past(),  // the latest look that got through
-  database_time: Moment = Moment.epoch(),                   // at that look
+  clear_at: MonotonicTime = MonotonicTime.distant_past(),  // the latest look that was clear
+  database_time: Moment = Moment.epoch(),                  // at that look
   troubled_at: MonotonicTime = MonotonicTime.distant_past(),
 }
 
 // Returns the time up to which hosts could be heard, by the database's clock, or none if the
 // deadline checks are paused.
 pub fn Outlook.heard_until(self, now: MonotonicTime) -> Moment? {
-  if now - @troubled_at < settling_time or now - @looked_at > look_interval + patience {
+  if now - @troubled_at < settling_time or now - @clear_at > look_interval + patience {
     return none
   }
 
   @database_time
 }
 
-const looked = tasks.Notify.new()
+fn Outlook.get(self) -> Outlook { self }
+fn Outlook.set(edit self, latest: Outlook) { self = latest }
 
-// `seen` is none if the look failed.
-fn Outlook.record(edit self, seen: Moment?, now: MonotonicTime) {
-  if seen is some(database_time) {
-    @looked_at = now
-    @database_time = database_time
-  } else {
-    @troubled_at = now
-  }
-}
+pub locked port Latest = Outlook { get, set }
+default Latest = Outlook {}
 
-fn Outlook.current(self) -> Outlook { self }
-
-pub locked port Lookout = Outlook { record, current }
-default Lookout = Outlook {}
-
-pub fn outlook() -> Outlook { Lookout.current() }
+pub fn outlook() -> Outlook { Latest.get() }
 
 pub fn heard_until() -> Moment? { outlook().heard_until(Clock.monotonic()) }
+
+const looked = tasks.Notify.new()
 
 // Returns false if the server is stopping.
 pub fn wait_for_look() -> Bool { looked.wait() is :woke }
 
-pub fn look() {
-  seen = tasks.limit_waits(patience, () => db.one<Moment>("select clock_timestamp()")) catch _ {
-    none
+// ## Looking
+
+// What one look finds. Transactions go by Postgres's virtual ids.
+data Sight is Row {
+  database_time: Moment,
+  blocking: List<Text> = [],  // the transactions that any copy of the server is waiting for
+  open: List<Text> = [],
+}
+
+// A wait for a task's row is left out, since only `ledger.catch_up_by_host` waits for one, and
+// that holds up no checkpoint. A database that can't be written to gives no row.
+fn what_is_blocking() -> sql.Statement<Sight> {
+  """
+    with locks as (select * from pg_locks),
+    blockers as (
+      select unnest(pg_blocking_pids(pid)) as pid from locks join pg_stat_activity using (pid)
+      where not granted and datname = current_database() and usename = session_user
+        and pid not in (select pid from locks where locktype = 'tuple' and relation = to_regclass('task')))
+    select now() as database_time,
+      array(select distinct virtualtransaction from locks where coalesce(pid, 0) in (select pid from blockers)) as blocking,
+      array(select distinct virtualtransaction from locks) as open
+    where not pg_is_in_recovery() and current_setting('default_transaction_read_only') = 'off'
+    """
+}
+
+// On a busy server, someone is nearly always waiting for a moment. So a look that finds
+// transactions blocking is pending, and counts as clear once they've all ended.
+type Lookout { outlook: Outlook, pending: (Sight, MonotonicTime)? = none }
+
+// `seen` is none if the look failed.
+fn Lookout.record(edit self, seen: Sight?, now: MonotonicTime) {
+  sight = seen else {
+    @outlook.troubled_at = now
+    return
   }
 
-  Lookout.record(seen, Clock.monotonic())
+  if @pending is some((earlier, at)) {
+    if not earlier.blocking.any(it => sight.open.has(it)) {
+      @outlook.mark_clear(earlier, at)
+    } else if now - at < patience {
+      return
+    } else {
+      @outlook.troubled_at = now
+    }
+  }
+
+  if sight.blocking.is_empty() {
+    @outlook.mark_clear(sight, now)
+    @pending = none
+  } else {
+    @pending = (sight, now)
+  }
+}
+
+fn Outlook.mark_clear(edit self, sight: Sight, at: MonotonicTime) {
+  @clear_at = at
+  @database_time = sight.database_time
+}
+
+fn Lookout.look(edit self) {
+  seen = tasks.limit_waits(patience, () => db.one<Sight>(what_is_blocking())) catch _ { none }
+  @record(seen, Clock.monotonic())
+  Latest.set(@outlook)
   looked.wake_all()
+}
+
+pub fn look_once() {
+  var lookout = Lookout { outlook: outlook() }
+  lookout.look()
 }
 
 // This has a connection of its own, so that a queue for the others isn't taken for trouble.
 pub fn keep_looking(database: db.Database) {
   with db.Pool = db.new_pool(), Db = database {
-    var was_paused = false
+    var lookout = Lookout { outlook: outlook() }, was_paused = false
     loop {
-      look()
+      lookout.look()
       is_paused = heard_until() is none
       if is_paused and not was_paused {
         logging.warn("deadline checks are paused, because of trouble with the database")
