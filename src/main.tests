@@ -2404,6 +2404,21 @@ test "holding its own row doesn't get a live task past warn" {
   )
 }
 
+// ## The health check
+
+fn health() -> Int { anonymous().get("/healthz").status() }
+
+test "a copy that has lost the database says so, until it's back" {
+  with_server(() => {
+    set_peer("sql", :down)
+    wait(5s)
+    expect health() == 503
+    wait(7s)
+    set_peer("sql", :ok)
+    expect becomes_true(30s, () => health() == 200)
+  })
+}
+
 // ## The server against a plain model
 // The model is written from SPEC.md and NOTES.md, and shares nothing with the server. It counts
 // time in half hours. The clock moves by hours and deadlines fall between those, so the seconds
