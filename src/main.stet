@@ -17,6 +17,7 @@ import server/members_sql
 import server/session
 import server/session_sql
 import ./database
+import ./health
 import ./hosts
 import ./ledger
 import ./operators
@@ -59,7 +60,8 @@ fn add_routes(edit router: http.Router<Text>, opened: db.Database) {
   router.background(() => trouble.keep_looking(opened))
   router.background(ledger.watch_deadlines)
   router.background(ledger.catch_up_by_host)
-  router.health("/healthz", () => true)
+  router.background(health.keep_recovering)
+  router.health("/healthz", health.is_good)
 }
 
 // An operator sends a session's token, and a host sends its key.

@@ -8,6 +8,7 @@ import logging
 import sql { Row }
 import tasks
 import server/db { Db }
+import ./health
 
 const look_interval = 500ms
 
@@ -112,6 +113,7 @@ fn Outlook.mark_clear(edit self, sight: Sight, at: MonotonicTime) {
 
 fn Lookout.look(edit self) {
   seen = tasks.limit_waits(patience, () => db.one<Sight>(what_is_blocking())) catch _ { none }
+  if seen is none { health.note_database_lost() }
   @record(seen, Clock.monotonic())
   Latest.set(@outlook)
   looked.wake_all()
