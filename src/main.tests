@@ -2193,6 +2193,46 @@ test "a held task only fails a postponement that has to change it" {
   })
 }
 
+fn add_tasks(host: Str, prefix: Str, count: Int, due_in: Duration) {
+  expect is_saved([
+    """
+      insert into task (host, name, sequence, interval_seconds, stage_seconds, deadline)
+      select {host}, {prefix}::text || ' ' || n, 1, 600, 2, now() + {due_in}::interval
+      from generate_series(1, {count}::int) n
+      """,
+  ])
+}
+
+// The database is slowed, so that a thousand tasks take some seconds.
+fn postpone_while_urgent_are_held(root: TestClient, host: Str, held_for: Duration) -> Reply {
+  (_, reply) = tasks.all(
+    () => while_holding(
+      "select id from task where name like 'urgent%' for update",
+      () => wait(held_for),
+    ),
+    () => {
+      wait(100ms)
+      set_peer("sql", :slow(10ms))
+      postpone(root, host, 7_200)
+    },
+  )
+  reply
+}
+
+test "a big host's urgent task is postponed in time, though it's held for a moment" {
+  set_time_limit(2m)
+  with_server(() => {
+    root = log_in("root")
+    big = new_host(root, "big-1")
+    add_tasks("big-1", "later", 3_000, due_in: 1h)
+    id = send(big, in_run("urgent", 0, 1).put("due_in_seconds", 2).put("stage_seconds", 2))
+      .int_at("task_id")
+    reply = postpone_while_urgent_are_held(root, "big-1", 500ms)
+    expect history_of(root, id) == [] and deadline_of(root, id) == time_at(reply, "until")
+    expect reply.int_at("postponed") == 3_001
+  })
+}
+
 // ## Trouble with the database
 
 // How a live task reports. Each of these keeps to its deadlines, which are three seconds off. One
