@@ -2233,6 +2233,28 @@ test "a big host's urgent task is postponed in time, though it's held for a mome
   })
 }
 
+// Those that are held for good are due first, and may outnumber a batch.
+test "tasks that come free are postponed before later ones, however many others are held" {
+  set_time_limit(5m)
+  (urgent, held, moment) = (each(1, 250), each(0, 250), each(500ms, 2s))
+  with_server(() => {
+    root = log_in("root")
+    _ = add_host(root, "web")
+    add_tasks("web", "later", 2_000, due_in: 1h)
+    add_tasks("web", "held", held, due_in: moment + 2s)
+    add_tasks("web", "urgent", urgent, due_in: moment + 2s)
+    while_holding(holding(:locked), () => {
+      reply = postpone_while_urgent_are_held(root, "web", moment)
+      expect reply.status() == if held == 0 { 200 } else { 500 }
+    })
+
+    in_time = test_db.rows(
+      "select id from task where change_count = 0 and deadline > now() + interval '1 hour'"
+    )
+    expect in_time.size == 2_000 + urgent
+  })
+}
+
 // ## Trouble with the database
 
 // How a live task reports. Each of these keeps to its deadlines, which are three seconds off. One
