@@ -124,11 +124,8 @@ pub fn retire(edit tx: Tx, id: Int, operator_id: Str) {
 
 // ## Postponing a host
 
-// How many tasks got the new deadline, and the ids of those that couldn't be changed.
-data Tally { postponed: Int = 0, held: List<Int> = [], stuck: List<Int> = [] }
-
-// Tasks in one transaction. More would keep their checkpoints waiting for longer.
-const batch_size = 100
+// The ids of the tasks that a batch took, how many got the new deadline, and which were stuck.
+data Tally { taken: Set<Int>, postponed: Int = 0, stuck: List<Int> = [] }
 
 // Returns how many of the host's tasks got `until` as their deadline. A task that's held or stuck
 // mustn't get the others halted, so it only fails the request once they've all been tried.
@@ -136,27 +133,33 @@ pub fn postpone_host(host: Str, until: Moment) -> Int {
   claim before postpone(_, _, given) { given == until }
 
   // The most urgent go first. Without `retired_at`, Postgres has no index by host.
-  var waiting = db.all<Int>("""
+  ids = db.all<Int>("""
     select id from {tasks()} where host = {host} and retired_at is null and deadline < {until}
     order by deadline, id
     """)
-  var total = Tally {}
-  var pauses = backoff.Backoff(max_attempts: 18, first_delay: 10ms, max_delay: 500ms)
-  loop {
-    for ids in waiting.chunks(batch_size) {
-      batch = db.transaction(tx => postpone(edit tx, ids, until))
-      total.postponed += batch.postponed
-      total.held += batch.held
-      total.stuck += batch.stuck
-    }
 
-    if total.held.is_empty() or not pauses.wait() { break }
-    waiting = replace(edit total.held, [])
+  // Each batch is picked from `front`. A task that's held stays there, so it's in the first batch
+  // after it comes free.
+  var front = copy ids.first_items(batch_size), reached = front.size
+  var postponed = 0, stuck = List<Int>()
+  var pauses = backoff.Backoff(max_attempts: 18, first_delay: 10ms, max_delay: 500ms)
+  while not front.is_empty() {
+    batch = db.transaction(tx => postpone(edit tx, front, until))
+    postponed += batch.postponed
+    stuck += batch.stuck
+    front.retain(id => not batch.taken.has(id))
+    if batch.taken.size == batch_size and not front.is_empty() { continue }
+
+    // Any that are left are held. Adding as many again gets past thousands of those in a few tries.
+    more = ids[reached..].first_items(max(batch_size, front.size))
+    if more.is_empty() and (front.is_empty() or not pauses.wait()) { break }
+    front.extend(more)
+    reached += more.size
   }
 
-  if total.stuck.first() is some(id) { fail task_stuck(id) }
-  if not total.held.is_empty() { fail task_busy() }
-  total.postponed
+  if stuck.first() is some(id) { fail task_stuck(id) }
+  if not front.is_empty() { fail task_busy() }
+  postponed
 }
 
 fn postpone(edit tx: Tx, ids: [Int], until: Moment) -> Tally {
@@ -165,7 +168,7 @@ fn postpone(edit tx: Tx, ids: [Int], until: Moment) -> Tally {
   }
 
   locked = lock_free(edit tx, ids)
-  var tally = Tally { held: ids.filter(id => not locked.any(it => it.id == id)) }
+  var tally = Tally { taken: Set.of(locked.map(it => it.id)) }
   for i, handled in save_each(edit tx, locked, :postpone(until)) {
     if handled is some(done) {
       if done.task.deadline == until and locked[i].head.task.deadline != until {
@@ -318,16 +321,18 @@ fn lock(edit tx: Tx, id: Int) -> Locked {
   error.found(try_lock(edit tx, Tasks.rows().where("id = {id}")))
 }
 
-// Locks those of the tasks that nobody else holds.
-fn lock_free(edit tx: Tx, ids: [Int]) -> List<Locked> {
-  tx.all<Locked>("select * from {Tasks.rows()} where id = any({ids}) for update skip locked")
-}
+// Tasks in one transaction. More would keep their checkpoints waiting for longer.
+const batch_size = 100
 
 // Locks a batch of those tasks that nobody else holds, earliest deadline first.
 fn lock_most_urgent(edit tx: Tx, among: sql.Writable<Tasks, sql.Everyone>) -> List<Locked> {
   tx.all<Locked>(
     "select * from {among} order by deadline, id limit {batch_size} for update skip locked"
   )
+}
+
+fn lock_free(edit tx: Tx, ids: [Int]) -> List<Locked> {
+  lock_most_urgent(edit tx, Tasks.rows().where("id = any({ids})"))
 }
 
 fn lock_or_add(edit tx: Tx, host: Str, name: Str) -> Locked {

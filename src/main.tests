@@ -2233,7 +2233,8 @@ test "a big host's urgent task is postponed in time, though it's held for a mome
   })
 }
 
-// Those that are held for good are due first, and may outnumber a batch.
+// Those that are held for good are due first, and may outnumber a batch. The three seconds are for
+// the batch that is under way as the others come free, and three more.
 test "tasks that come free are postponed before later ones, however many others are held" {
   set_time_limit(5m)
   (urgent, held, moment) = (each(1, 250), each(0, 250), each(500ms, 2s))
@@ -2241,8 +2242,8 @@ test "tasks that come free are postponed before later ones, however many others 
     root = log_in("root")
     _ = add_host(root, "web")
     add_tasks("web", "later", 2_000, due_in: 1h)
-    add_tasks("web", "held", held, due_in: moment + 2s)
-    add_tasks("web", "urgent", urgent, due_in: moment + 2s)
+    add_tasks("web", "held", held, due_in: moment + 3s)
+    add_tasks("web", "urgent", urgent, due_in: moment + 3s)
     while_holding(holding(:locked), () => {
       reply = postpone_while_urgent_are_held(root, "web", moment)
       expect reply.status() == if held == 0 { 200 } else { 500 }
