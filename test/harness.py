@@ -1,0 +1,67 @@
+"""What the scripts share. They need PROGRAM, PORT and DATABASE_URL, as `stet test --scripts` sets them."""
+import http.client
+import json
+import os
+import subprocess
+import threading
+import time
+from datetime import datetime
+
+PORTS = [int(os.environ["PORT"]), int(os.environ["PORT"]) + 1]
+PASSWORD = "a password for this script"
+STAGES = ["healthy", "warn", "restart", "isolate", "halt"]
+connections = threading.local()
+
+
+def call(port, method, path, token=None, body=None, expect=200):
+    connection = vars(connections).setdefault(
+        str(port), http.client.HTTPConnection("127.0.0.1", port, timeout=60)
+    )
+    headers = {"content-type": "application/json"}
+    if token:
+        headers["authorization"] = f"Bearer {token}"
+    try:
+        connection.request(method, path, None if body is None else json.dumps(body), headers)
+        reply = connection.getresponse()
+        text = reply.read()
+    except OSError:
+        connection.close()
+        raise
+    assert reply.status == expect, (method, path, reply.status, text)
+    return json.loads(text) if reply.getheader("content-type", "").count("json") else None
+
+
+def all_pages(path, token):
+    items, after = [], ""
+    while True:
+        page = call(PORTS[0], "GET", f"{path}{'&' if '?' in path else '?'}after={after}", token)
+        items += page["items"]
+        after = page.get("next")
+        if not after:
+            return items
+
+
+def wait_until(what, condition, seconds=90):
+    started = time.monotonic()
+    while not condition():
+        assert time.monotonic() - started < seconds, f"gave up waiting until {what}"
+        time.sleep(0.2)
+    print(f"{what} after {time.monotonic() - started:.1f} s")
+
+
+def is_up(port):
+    try:
+        call(port, "GET", "/healthz")
+        return True
+    except OSError:
+        return False
+
+
+def start(port, **more):
+    settings = {"PORT": str(port), "ADMIN_NAME": "root", "ADMIN_PASSWORD": PASSWORD} | more
+    with open(f"server-{port}.log", "w") as log:
+        return subprocess.Popen([os.environ["PROGRAM"]], env=os.environ | settings, stderr=log)
+
+
+def moment(text):
+    return datetime.fromisoformat(text.replace("Z", "+00:00"))
