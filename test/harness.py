@@ -5,6 +5,7 @@ import os
 import subprocess
 import threading
 import time
+from contextlib import contextmanager
 from datetime import datetime
 
 PORTS = [int(os.environ["PORT"]), int(os.environ["PORT"]) + 1]
@@ -65,3 +66,33 @@ def start(port, **more):
 
 def moment(text):
     return datetime.fromisoformat(text.replace("Z", "+00:00"))
+
+
+@contextmanager
+def serving(port, **more):
+    server = start(port, **more)
+    try:
+        wait_until(f"the server on {port} is up", lambda: is_up(port))
+        yield
+    finally:
+        server.kill()
+        server.wait()
+
+
+def log_in():
+    return call(PORTS[0], "POST", "/login", body={"name": "root", "password": PASSWORD})["token"]
+
+
+def add_host(token, name):
+    """Returns the new host's key."""
+    call(PORTS[0], "POST", "/hosts", token, {"name": name}, expect=201)
+    return call(PORTS[0], "POST", f"/hosts/{name}/keys", token, {"password": PASSWORD}, expect=201)["key"]
+
+
+def checkpoint(port, key, task, sequence, seconds, stage_seconds):
+    body = {"task": task, "sequence": sequence, "due_in_seconds": seconds, "stage_seconds": stage_seconds}
+    return call(port, "POST", "/checkpoints", key, body)
+
+
+def run_sql(statements):
+    subprocess.run(["psql", "-Xq", os.environ["DATABASE_URL"], "-c", statements], check=True)
