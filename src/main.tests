@@ -1130,13 +1130,49 @@ test "a host is told each stage of its own task, until that recovers" {
     for index, stage in ["warn", "restart", "isolate", "halt"] {
       expect becomes_true(3s, () => stage_of(root, id) == stage)
       order = json.object().put("task_id", id).put("task", "backup").put("stage", stage)
-      expected = order.put("change_number", index + 1).put("run", 0).put("sequence", 7)
+      since = root.get("/tasks/{id}/history").text_at("items.{index}.at")
+      expected =
+        order.put("change_number", index + 1).put("since", since).put("run", 0).put("sequence", 7)
       expect web.get("/orders").json_at("items") == "[{expected.put("finished", false).finish()}]"
       expect mail.get("/orders").int_at("items.size") == 0
     }
 
     _ = report(web, "backup", 8)
     expect web.get("/orders").int_at("items.size") == 0
+  })
+}
+
+test "an order's since outlasts a postponement, an ignored checkpoint and a restart" {
+  with_server(() => {
+    root = log_in("root")
+    edge = new_host(root, "edge-2")
+    feed = in_run("feed", 0, 1).put("due_in_seconds", 1).put("stage_seconds", 600)
+    id = send(edge, feed).int_at("task_id")
+    expect becomes_true(3s, () => stage_of(root, id) == "warn")
+    orders = edge.get("/orders")
+    expect column(orders, "change_number") == ["1"]
+    expect column(orders, "since") == column(root.get("/tasks/{id}/history"), "at")
+
+    _ = expect_postponed(root, "edge-2", 3_600, count: 1)
+    expect edge.get("/orders").body == orders.body
+    expect not is_accepted(report(edge, "feed", 1))
+    expect edge.get("/orders").body == orders.body
+    kill()
+    start([])
+    expect edge.get("/orders").body == orders.body
+  })
+}
+
+test "an order whose history entry is missing is still listed" {
+  with_server(() => {
+    root = log_in("root")
+    web = new_host(root, "web")
+    id = report(web, "backup", 1, 600).int_at("task_id")
+    move_clock(11m)
+    expect becomes_true(2s, () => stage_of(root, id) == "warn")
+    force(move_to("restart", 2))
+    expect column(web.get("/orders"), "stage") == ["restart"]
+    expect web.get("/orders").json_at("items.0.since") == "null"
   })
 }
 
@@ -2764,6 +2800,10 @@ fn compare_with_model(turns: [Turn]) {
         expect column(orders, "task_id") == troubled.map(task => "{task.id}")
         expect column(orders, "stage") == troubled.map(task => stages[task.misses])
         expect column(orders, "change_number") == troubled.map(task => "{task.history.size}")
+        expect column(orders, "since") == troubled.map(task => {
+          root.get("/tasks/{task.id}/history").text_at("items.{task.history.size - 1}.at")
+        })
+
         expect column(orders, "run") == troubled.map(task => "{task.runs[0].run}")
         expect column(orders, "finished") == troubled.map(task => "{task.has_finished()}")
       }
