@@ -41,9 +41,9 @@ PastRuns is tables.Shared { name = "past_run" }
 
 pub fn tasks() -> sql.Rows<Tasks> { Tasks.rows().read_only() }
 
-pub fn history_of(id: Int) -> sql.Rows<Changes> {
-  Changes.rows().where("task_id = {id}").read_only()
-}
+pub fn changes() -> sql.Rows<Changes> { Changes.rows().read_only() }
+
+pub fn history_of(id: Int) -> sql.Rows<Changes> { changes().where("task_id = {id}") }
 
 pub fn past_runs_of(id: Int) -> sql.Rows<PastRuns> {
   PastRuns.rows().where("task_id = {id}").read_only()

@@ -122,12 +122,14 @@ fn report(caller: SignedIn<Text>, edit tx: Tx, sent: Report, outlook: Outlook) -
   }
 }
 
-// `change_number` is new for each escalation of a task, so a host can carry each out once.
+// `change_number` is new for each escalation of a task, so a host can carry each out once. A
+// restore gives out ids and numbers again, and then only `since` tells two orders apart.
 data Order {
   id: Int,
   name: Text,
   stage: Stage,
   change_number: Int,
+  since: Moment?,  // none if the history has lost that entry
   run: Run,
   sequence: Sequence?,
   finished: Bool,
@@ -136,6 +138,7 @@ data Order {
 Order is Json {
   id as "task_id"
   name as "task"
+  writes_null = true
 }
 
 Order is Row { change_number as "change_count" }
@@ -145,5 +148,9 @@ Order is Row { change_number as "change_count" }
 fn list_orders(caller: SignedIn<Text>, paging: owned.Wanted<1_000>) -> Page<Order> {
   host = api_keys_sql.device_of(caller)
   troubled = ledger.tasks().where("host = {host} and stage <> 'healthy' and retired_at is null")
-  db.page<Order>(troubled, "id", paging.page())
+  orders: sql.Rows<Order> = """
+    select task.*, (select at from {ledger.changes()} where task_id = task.id and number = task.change_count) as since
+    from {troubled}
+    """
+  db.page<Order>(orders, "id", paging.page())
 }
