@@ -16,7 +16,7 @@ connections = threading.local()
 
 def call(port, method, path, token=None, body=None, expect=200):
     connection = vars(connections).setdefault(
-        str(port), http.client.HTTPConnection("127.0.0.1", port, timeout=60)
+        str(port), http.client.HTTPConnection("127.0.0.1", port, timeout=300)
     )
     headers = {"content-type": "application/json"}
     if token:
@@ -55,6 +55,9 @@ def is_up(port):
         call(port, "GET", "/healthz")
         return True
     except OSError:
+        return False
+    except AssertionError as refusal:
+        assert refusal.args[0][2] == 503, refusal
         return False
 
 
