@@ -184,44 +184,43 @@ fn postpone(edit tx: Tx, ids: [Int], until: Moment) -> Tally {
 
 // ## Watching deadlines
 
-// How long a stuck task is left out of the checks, so that it doesn't hold up the others.
-const stuck_pause = 30s
+// How long a task whose check has failed is left out of the batches, so that it doesn't hold up the
+// others. Meanwhile `catch_up_by_host` tries it by itself.
+const set_aside_for = 30s
 
 // Escalates each task whose deadline has passed while it could be heard, until the server stops.
 // `jobs_sql.times` can't do this, since it goes by the clock alone.
 pub fn watch_deadlines() {
-  var stuck = Map<Int, MonotonicTime>()
+  var set_aside = Map<Int, MonotonicTime>()
   while trouble.wait_for_look() {
-    stuck.retain((_, found_at) => Clock.monotonic() - found_at < stuck_pause)
-    check_overdue(edit stuck) catch e { logging.error("deadlines couldn't be checked: {e}") }
+    set_aside.retain((_, failed_at) => Clock.monotonic() - failed_at < set_aside_for)
+    check_overdue(edit set_aside) catch e { logging.error("deadlines couldn't be checked: {e}") }
   }
 }
 
-fn check_overdue(edit stuck: Map<Int, MonotonicTime>) {
+fn check_overdue(edit set_aside: Map<Int, MonotonicTime>) {
   claim before check_batch(_, given, _) { last trouble.heard_until returned some(given) }
 
   while trouble.heard_until() is some(heard_until) {
-    skipped = stuck.keys()
+    skipped = set_aside.keys()
 
     // Without a time limit, a connection that has gone silent could keep this waiting.
     batch = limit_waits(30s, () => db.transaction(tx => check_batch(edit tx, heard_until, skipped)))
-    for id in batch.stuck {
-      logging.error("a deadline couldn't be checked: {task_stuck(id)}")
-      stuck[id] = Clock.monotonic()
-    }
-
+    for id in batch.failed { set_aside[id] = Clock.monotonic() }
     if not batch.is_full { return }
   }
 }
 
-data Checked { is_full: Bool, stuck: List<Int> = [] }
+data Checked { is_full: Bool, failed: List<Int> = [] }
 
 fn check_batch(edit tx: Tx, heard_until: Moment, skipped: [Int]) -> Checked {
   claim before save_each(_, locked, event) {
     event is :deadline_check and lock_most_urgent returned locked
   }
 
-  claim if succeeds { save_each returned _ }
+  claim if succeeds {
+    any lock_most_urgent returned locked { locked.is_empty() or save_each called }
+  }
 
   locked = lock_most_urgent(
     edit tx,
@@ -229,8 +228,18 @@ fn check_batch(edit tx: Tx, heard_until: Moment, skipped: [Int]) -> Checked {
       .where("deadline <= {heard_until} and id not in (select unnest({skipped}::int8[]))"),
   )
   var checked = Checked { is_full: locked.size == batch_size }
-  for i, handled in save_each(edit tx, locked, :deadline_check) {
-    if handled is none { checked.stuck.push(locked[i].id) }
+  if locked.is_empty() { return checked }
+  results = tx.savepoint(same => save_each(edit same, locked, :deadline_check)) catch e {
+    checked.failed = locked.map(it => it.id)
+    logging.error("the deadlines of tasks {checked.failed} couldn't be checked: {e}")
+    return checked
+  }
+
+  for i, handled in results {
+    if handled is none {
+      logging.error("a deadline couldn't be checked: {task_stuck(locked[i].id)}")
+      checked.failed.push(locked[i].id)
+    }
   }
 
   checked

@@ -1968,6 +1968,22 @@ test "the other tasks are still watched while some tasks' checks keep failing" {
   })
 }
 
+test "a task whose check the database refuses doesn't make the others' stages late" {
+  with_server(() => {
+    root = log_in("root")
+    web = new_host(root, "web")
+    expect is_saved(["alter table task add check (name <> 'refused' or stage = 'healthy')"])
+    _ = report(web, "refused", 1, 1)
+    id = report_and_die(web, "dead")
+    wait(10s)
+    history = root.get("/tasks/{id}/history")
+    for i in 0..4 {
+      expect time_at(history, "items.{i}.at") - time_at(history, "items.{i}.missed_deadline")
+        < 600ms
+    }
+  })
+}
+
 test "the log says which task is stuck" {
   with_server(() => {
     web = new_host(log_in("root"), "web")
