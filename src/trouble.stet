@@ -79,7 +79,7 @@ fn what_is_blocking() -> sql.Statement<Sight> {
 
 // On a busy server, someone is nearly always waiting for a moment. So a look that finds
 // transactions blocking is pending, and counts as clear once they've all ended.
-type Lookout { outlook: Outlook, pending: (Sight, MonotonicTime)? = none }
+type Lookout { outlook: Outlook, pending: (Sight, MonotonicTime)? = none, was_paused: Bool = false }
 
 // `seen` is none if the look failed.
 fn Lookout.record(edit self, seen: Sight?, now: MonotonicTime) {
@@ -111,34 +111,54 @@ fn Outlook.mark_clear(edit self, sight: Sight, at: MonotonicTime) {
   @database_time = sight.database_time
 }
 
-fn Lookout.look(edit self) {
-  seen = tasks.limit_waits(patience, () => db.one<Sight>(what_is_blocking())) catch _ { none }
+type Reached = usable | read_only | nothing
+
+fn Lookout.look(edit self) -> Reached {
+  (seen, reached) = try_to_see()
   if seen is none { health.note_database_lost() }
   @record(seen, Clock.monotonic())
   Latest.set(@outlook)
   looked.wake_all()
+  reached
+}
+
+fn try_to_see() -> (Sight?, Reached) {
+  seen = tasks.limit_waits(patience, () => db.one<Sight>(what_is_blocking())) catch _ {
+    return (none, :nothing)
+  }
+
+  if seen is none { (none, :read_only) } else { (seen, :usable) }
+}
+
+fn Lookout.log_any_change(edit self) {
+  is_paused = heard_until() is none
+  if is_paused and not @was_paused {
+    logging.warn("deadline checks are paused, because of trouble with the database")
+  } else if @was_paused and not is_paused {
+    logging.info("deadline checks have resumed")
+  }
+
+  @was_paused = is_paused
 }
 
 pub fn look_once() {
   var lookout = Lookout { outlook: outlook() }
-  lookout.look()
+  _ = lookout.look()
 }
 
-// This has a connection of its own, so that a queue for the others isn't taken for trouble.
+// This has a connection of its own, so that a queue for the others isn't taken for trouble. A pool
+// would keep a read-only connection, so it's then replaced. Otherwise it has to be kept, since it
+// remembers which of the address's servers didn't answer.
 pub fn keep_looking(database: db.Database) {
-  with db.Pool = db.new_pool(), Db = database {
-    var lookout = Lookout { outlook: outlook() }, was_paused = false
-    loop {
-      lookout.look()
-      is_paused = heard_until() is none
-      if is_paused and not was_paused {
-        logging.warn("deadline checks are paused, because of trouble with the database")
-      } else if was_paused and not is_paused {
-        logging.info("deadline checks have resumed")
+  var lookout = Lookout { outlook: outlook() }
+  loop {
+    with db.Pool = db.new_pool(), Db = database {
+      loop {
+        reached = lookout.look()
+        lookout.log_any_change()
+        if tasks.sleep(look_interval) is not :woke { return }
+        if reached == :read_only { break }
       }
-
-      was_paused = is_paused
-      if tasks.sleep(look_interval) is not :woke { return }
     }
   }
 }

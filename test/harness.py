@@ -98,4 +98,5 @@ def checkpoint(port, key, task, sequence, seconds, stage_seconds):
 
 
 def run_sql(statements):
-    subprocess.run(["psql", "-Xq", os.environ["DATABASE_URL"], "-c", statements], check=True)
+    command = ["psql", "-XqAt", os.environ["DATABASE_URL"], "-c", statements]
+    return subprocess.check_output(command, text=True).strip()

@@ -4,7 +4,7 @@ import time
 from concurrent.futures import ThreadPoolExecutor
 
 from faults import Proxy, expect_halted, holding, live_tasks
-from harness import PORTS, add_host, call, checkpoint, is_up, log_in, serving, wait_until
+from harness import PORTS, add_host, call, checkpoint, is_up, log_in, run_sql, serving, wait_until
 
 OTHER, TROUBLED = PORTS
 
@@ -36,6 +36,21 @@ def check_cut_off(proxy, how):
     wait_until(f"the copy whose connections were {how} is healthy", lambda: is_up(TROUBLED), 30)
 
 
+def check_read_only():
+    """The sessions that began while it was read-only stay so, and have to be replaced."""
+    database = run_sql("select current_database()")
+    alter_role = f'alter role current_user in database "{database}"'
+    run_sql(f"{alter_role} set default_transaction_read_only = on")
+    run_sql("""
+        select pg_terminate_backend(pid) from pg_stat_activity
+        where usename = current_user and datname = current_database() and pid <> pg_backend_pid()
+        """)
+    time.sleep(5)
+    assert not any(map(is_up, PORTS))
+    run_sql(f"set transaction read write; {alter_role} reset default_transaction_read_only")
+    wait_until("both are healthy again", lambda: all(map(is_up, PORTS)), 30)
+
+
 def main():
     proxy = Proxy()
     with serving(OTHER), serving(TROUBLED, DATABASE_URL=proxy.url):
@@ -45,6 +60,7 @@ def main():
         check_held_key(operator, first, second)
         for how in ["closed", "silent"]:
             check_cut_off(proxy, how)
+        check_read_only()
 
 
 main()
