@@ -219,7 +219,9 @@ fn check_batch(edit tx: Tx, heard_until: Moment, skipped: [Int]) -> Checked {
   }
 
   claim if succeeds {
-    any lock_most_urgent returned locked { locked.is_empty() or save_each called }
+    any lock_most_urgent returned locked {
+      save_each returned _ or result.failed.size == locked.size
+    }
   }
 
   locked = lock_most_urgent(

@@ -55,7 +55,7 @@ pub fn wait_for_look() -> Bool { looked.wait() is :woke }
 // ## Looking
 
 // What one look finds. Transactions go by Postgres's virtual ids.
-data Sight is Row {
+pub data Sight is Row {
   database_time: Moment,
   blocking: List<Text> = [],  // the transactions that any copy of the server is waiting for
   open: List<Text> = [],
@@ -79,7 +79,11 @@ fn what_is_blocking() -> sql.Statement<Sight> {
 
 // On a busy server, someone is nearly always waiting for a moment. So a look that finds
 // transactions blocking is pending, and counts as clear once they've all ended.
-type Lookout { outlook: Outlook, pending: (Sight, MonotonicTime)? = none, was_paused: Bool = false }
+pub type Lookout {
+  outlook: Outlook,
+  pending: (Sight, MonotonicTime)? = none,
+  was_paused: Bool = false,
+}
 
 // `seen` is none if the look failed.
 fn Lookout.record(edit self, seen: Sight?, now: MonotonicTime) {
@@ -160,5 +164,39 @@ pub fn keep_looking(database: db.Database) {
         if reached == :read_only { break }
       }
     }
+  }
+}
+
+// ## What's proved
+// The times here are the ones in README.md, and not the constants above.
+
+spec fn Lookout.after(self, seen: Sight?, now: MonotonicTime) -> Lookout {
+  var lookout = self
+  lookout.record(seen, now)
+  lookout
+}
+
+// Trouble is a look that fails, or a lock that was waited for and is still held two seconds later.
+// No other look begins a pause, or changes when one ends.
+pub proof fn trouble_is_noticed(lookout: Lookout, seen: Sight?, now: MonotonicTime) {
+  spec is_trouble = if seen is some(sight) {
+    lookout.pending is some((earlier, at))
+      and now - at >= 2s
+      and earlier.blocking.any(it => sight.open.has(it))
+  } else {
+    true
+  }
+
+  claim lookout.after(seen, now).outlook.troubled_at
+    == if is_trouble { now } else { lookout.outlook.troubled_at }
+}
+
+// The checks stay paused for 45 seconds, and then the first look that finds nobody waiting ends
+// that.
+pub proof fn pause_lasts_45_seconds(lookout: Lookout, sight: Sight, now: MonotonicTime) {
+  spec is_settled = now - lookout.outlook.troubled_at >= 45s
+  claim if not is_settled { lookout.outlook.heard_until(now) is none }
+  claim if is_settled and lookout.pending is none and sight.blocking.is_empty() {
+    lookout.after(sight, now).outlook.heard_until(now) == sight.database_time
   }
 }
