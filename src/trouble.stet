@@ -62,14 +62,17 @@ pub data Sight is Row {
 }
 
 // A wait for a task's row is left out, since only `ledger.catch_up_by_host` waits for one, and
-// that holds up no checkpoint. A database that can't be written to gives no row.
+// that holds up no checkpoint. A commit that waits for a standby blocks itself. A database that
+// can't be written to gives no row.
 fn what_is_blocking() -> sql.Statement<Sight> {
   """
     with locks as (select * from pg_locks),
+    ours as (select * from pg_stat_activity where datname = current_database() and usename = session_user),
     blockers as (
-      select unnest(pg_blocking_pids(pid)) as pid from locks join pg_stat_activity using (pid)
-      where not granted and datname = current_database() and usename = session_user
-        and pid not in (select pid from locks where locktype = 'tuple' and relation = to_regclass('task')))
+      select unnest(pg_blocking_pids(pid)) as pid from locks join ours using (pid)
+      where not granted
+        and pid not in (select pid from locks where locktype = 'tuple' and relation = to_regclass('task'))
+      union select pid from ours where wait_event = 'SyncRep')
     select now() as database_time,
       array(select distinct virtualtransaction from locks where coalesce(pid, 0) in (select pid from blockers)) as blocking,
       array(select distinct virtualtransaction from locks) as open
