@@ -10,3 +10,6 @@ limits src/main.stet
   only src/hosts, src/ledger may use server/tables
   only src/ledger may use server/db_group
   only src/key_places, src/ledger may use db.unchecked
+
+  // The looks at the database have a connection of their own.
+  only src/trouble may use db.Pool.implement

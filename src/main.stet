@@ -38,6 +38,7 @@ claim never uses ledger.save except [
 ]
 
 claim never uses ledger.save_each except [ledger.postpone, ledger.check_batch]
+claim never uses ledger.check_batch except [ledger.check_overdue]
 claim never uses ledger.lock_or_add except [ledger.report]
 claim never uses ledger.report except [reports.report]
 claim never uses ledger.clear except [oversight.clear_task]

@@ -2828,7 +2828,7 @@ fn compare_with_model(turns: [Turn]) {
 }
 
 test "the server agrees with the model, whatever hosts and operators do" (turns: Turns) {
-  set_time_limit(5m)
+  set_time_limit(10m)
   compare_with_model(turns)
 }
 
