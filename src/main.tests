@@ -62,6 +62,21 @@ test "a host has one name, with one spelling" {
   })
 }
 
+test "adding a host again under its idempotency key repeats the reply, and is otherwise refused" {
+  with_server(() => {
+    root = log_in("root")
+    keyed = root.with_header("idempotency-key", "x")
+    first = add_host(keyed, "lab-3")
+    wait(1s)
+    again = add_host(keyed, "lab-3")
+    expect first.status() == 201 and again.status() == 201
+    expect again.text_at("created_at") == first.text_at("created_at")
+
+    refused = add_host(root, "lab-3")
+    expect refused.status() == 409 and refused.text_at("code") == "taken"
+  })
+}
+
 test "a key takes the operator's password, is shown once, and is never stored" {
   with_server(() => {
     root = log_in("root")
@@ -78,6 +93,17 @@ test "a key takes the operator's password, is shown once, and is never stored" {
     expect root.delete("/hosts/db/keys/{id}").status() == 404
     expect root.delete("/hosts/web/keys/{id}").status() == 204
     expect root.get("/hosts/web/keys").int_at("items.size") == 0
+  })
+}
+
+test "a host's keys are listed with their labels" {
+  with_server(() => {
+    root = log_in("root")
+    _ = new_host(root, "lab-2")
+    spare = json.object().put("password", password_of("root")).put("label", "spare")
+    expect root.post("/hosts/lab-2/keys", spare.finish()).status() == 201
+    expect column(root.get("/hosts/lab-2/keys"), "label") == ["", "spare"]
+    expect root.get("/hosts/nowhere/keys").status() == 404
   })
 }
 
@@ -159,6 +185,52 @@ test "a checkpoint that makes no sense is refused, and adds no task" {
     }
 
     expect root.get("/tasks").int_at("items.size") == 0
+  })
+}
+
+test "a checkpoint whose fields don't go together is told what to send" {
+  with_server(() => {
+    lab = new_host(log_in("root"), "lab-1")
+    for (fields, message) in [
+      (`"next_run_in_seconds":5`, `Send either due_in_seconds or "finished": true.`),
+      (`"stage_seconds":5`, `Send either due_in_seconds or "finished": true.`),
+      (
+        `"due_in_seconds":5,"next_run_in_seconds":5`,
+        `Send next_run_in_seconds only with "finished": true.`,
+      ),
+      (
+        `"finished":true,"stage_seconds":5`,
+        "Send stage_seconds only with due_in_seconds or next_run_in_seconds.",
+      ),
+    ] {
+      refused = lab.post("/checkpoints", `{"task":"typo","sequence":1,` + fields + "}")
+      expect refused.status() == 400 and refused.text_at("error") == message
+    }
+  })
+}
+
+test "a checkpoint with an unknown field, or of over 65,536 bytes, is refused and adds no task" {
+  with_server(() => {
+    root = log_in("root")
+    lab = new_host(root, "lab-1")
+    typo = `{"task":"typo","sequence":1,"due_in_seconds":600,"stage_second":5}`
+    refused = lab.post("/checkpoints", typo)
+    expect refused.status() == 400 and refused.text_at("code") == "unknown_name"
+    expect refused.text_at("field") == "stage_second"
+
+    valid = `{"task":"pad","sequence":1,"due_in_seconds":600}`
+    expect lab.post("/checkpoints", valid.pad_end(65_537)).status() == 413
+    expect root.get("/tasks").int_at("items.size") == 0
+    expect is_accepted(lab.post("/checkpoints", valid.pad_end(65_536)))
+  })
+}
+
+test "names that differ only in case or by a space are different tasks" {
+  with_server(() => {
+    lab = new_host(log_in("root"), "lab-1")
+    replies = ["sync", "Sync", "sync "].map(name => report(lab, name, 1, 600))
+    expect replies.all(is_accepted)
+    expect Set.of(replies.map(reply => reply.int_at("task_id"))).size == 3
   })
 }
 
@@ -1048,6 +1120,22 @@ test "any operator's postponement is logged, outlasts a restart, and doesn't cov
   })
 }
 
+test "a postponement that's sent again counts from the new time, even under its idempotency key" {
+  with_server(() => {
+    root = log_in("root")
+    lab = new_host(root, "lab-2")
+    for name in ["c", "a", "b"] {
+      _ = send(lab, in_run(name, 0, 1).put("due_in_seconds", 1).put("stage_seconds", 600))
+    }
+
+    expect becomes_true(3s, () => count_tasks_at("warn") == 3)
+    keyed = root.with_header("idempotency-key", "p")
+    first = expect_postponed(keyed, "lab-2", 3_600, count: 3)
+    wait(1s)
+    expect expect_postponed(keyed, "lab-2", 3_600, count: 3) > first
+  })
+}
+
 test "a postponement that's refused moves nothing" {
   with_server(() => {
     root = log_in("root")
@@ -1139,6 +1227,21 @@ test "a host is told each stage of its own task, until that recovers" {
 
     _ = report(web, "backup", 8)
     expect web.get("/orders").int_at("items.size") == 0
+  })
+}
+
+test "the pages of a host's orders list its tasks in the order that they first reported" {
+  with_server(() => {
+    lab = new_host(log_in("root"), "lab-2")
+    for name in ["c", "a", "b"] {
+      _ = send(lab, in_run(name, 0, 1).put("due_in_seconds", 1).put("stage_seconds", 600))
+    }
+
+    expect becomes_true(3s, () => count_tasks_at("warn") == 3)
+    first = lab.get("/orders?limit=2")
+    last = lab.get("/orders?limit=2&after={first.text_at("next")}")
+    expect column(first, "task") == ["c", "a"] and column(last, "task") == ["b"]
+    expect not last.contains(`"next"`)
   })
 }
 
@@ -1415,6 +1518,16 @@ test "logging out or changing a password ends a session" {
     expect second.get("/tasks").status() == 401
     expect try_login("root", password_of("root")).status() == 401
     expect try_login("root", "a better one").status() == 200
+  })
+}
+
+test "a wrong old password changes nothing, and doesn't end the session" {
+  with_server(() => {
+    root = log_in("root")
+    refused = change_password(root, "a wrong guess", "a better one")
+    expect refused.status() == 403 and refused.text_at("code") == "bad_password"
+    expect root.get("/tasks").status() == 200
+    expect try_login("root", password_of("root")).status() == 200
   })
 }
 
