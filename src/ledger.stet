@@ -122,64 +122,30 @@ pub fn retire(edit tx: Tx, id: Int, operator_id: Str) {
   _ = save(edit tx, locked, :retire(operator_id))
 }
 
-// ## Postponing a host
+// ## What can happen to a batch of tasks
 
 // The ids of the tasks that a batch took, how many got the new deadline, and which were stuck.
-data Tally { taken: Set<Int>, postponed: Int = 0, stuck: List<Int> = [] }
+pub data PostponedBatch { taken: Set<Int>, postponed: Int = 0, stuck: List<Int> = [] }
 
-// Returns how many of the host's tasks got `until` as their deadline. A task that's held or stuck
-// mustn't get the others halted, so it only fails the request once they've all been tried.
-pub fn postpone_host(host: Str, until: Moment) -> Int {
-  claim before postpone(_, _, given) { given == until }
-
-  // The most urgent go first. Without `retired_at`, Postgres has no index by host.
-  ids = db.all<Int>("""
-    select id from {tasks()} where host = {host} and retired_at is null and deadline < {until}
-    order by deadline, id
-    """)
-
-  // Each batch is picked from `front`. A task that's held stays there, so it's in the first batch
-  // after it comes free.
-  var front = copy ids.first_items(batch_size), reached = front.size
-  var postponed = 0, stuck = List<Int>()
-  var pauses = backoff.Backoff(max_attempts: 18, first_delay: 10ms, max_delay: 500ms)
-  while not front.is_empty() {
-    batch = db.transaction(tx => postpone(edit tx, front, until))
-    postponed += batch.postponed
-    stuck += batch.stuck
-    front.retain(id => not batch.taken.has(id))
-    if batch.taken.size == batch_size and not front.is_empty() { continue }
-
-    // Any that are left are held. Adding as many again gets past thousands of those in a few tries.
-    more = ids[reached..].first_items(max(batch_size, front.size))
-    if more.is_empty() and (front.is_empty() or not pauses.wait()) { break }
-    front.extend(more)
-    reached += more.size
-  }
-
-  if stuck.first() is some(id) { fail task_stuck(id) }
-  if not front.is_empty() { fail task_busy() }
-  postponed
-}
-
-fn postpone(edit tx: Tx, ids: [Int], until: Moment) -> Tally {
+// Takes the most urgent of these tasks that nobody else holds.
+pub fn postpone_batch(edit tx: Tx, ids: [Int], until: Moment) -> PostponedBatch {
   claim before save_each(_, locked, event) {
-    event == :postpone(until) and lock_free(ids: ids) returned locked
+    event == :postpone(until) and lock_batch_among(ids: ids) returned locked
   }
 
-  locked = lock_free(edit tx, ids)
-  var tally = Tally { taken: Set.of(locked.map(it => it.id)) }
+  locked = lock_batch_among(edit tx, ids)
+  var batch = PostponedBatch { taken: Set.of(locked.map(it => it.id)) }
   for i, handled in save_each(edit tx, locked, :postpone(until)) {
     if handled is some(done) {
       if done.task.deadline == until and locked[i].head.task.deadline != until {
-        tally.postponed += 1
+        batch.postponed += 1
       }
     } else {
-      tally.stuck.push(locked[i].id)
+      batch.stuck.push(locked[i].id)
     }
   }
 
-  tally
+  batch
 }
 
 // ## Watching deadlines
@@ -215,16 +181,14 @@ data Checked { is_full: Bool, failed: List<Int> = [] }
 
 fn check_batch(edit tx: Tx, heard_until: Moment, skipped: [Int]) -> Checked {
   claim before save_each(_, locked, event) {
-    event is :deadline_check and lock_most_urgent returned locked
+    event is :deadline_check and lock_batch returned locked
   }
 
   claim if succeeds {
-    any lock_most_urgent returned locked {
-      save_each returned _ or result.failed.size == locked.size
-    }
+    any lock_batch returned locked { save_each returned _ or result.failed.size == locked.size }
   }
 
-  locked = lock_most_urgent(
+  locked = lock_batch(
     edit tx,
     Tasks.rows()
       .where("deadline <= {heard_until} and id not in (select unnest({skipped}::int8[]))"),
@@ -300,15 +264,24 @@ data Head is Row { task: Task = Task {}, change_count: Size = 0 }
 // A task whose row this transaction has locked.
 data Locked is Row { id: Int, host: Text, name: Text, head: Head }
 
-// Runs `change` in a transaction. If it finds its task locked, this tries again for about five
-// seconds, and then fails with 503.
+// A request keeps trying a task that someone else holds, for about five seconds in all.
+const max_attempts = 18
+const first_delay = 10ms
+const max_delay = 500ms
+
+pub fn retries_while_held() -> backoff.Backoff {
+  backoff.Backoff(max_attempts, first_delay, max_delay)
+}
+
+// Runs `change` in a transaction, and again while it finds its task held. If the task stays held,
+// this fails with 503.
 pub fn when_free<R>(change: marks.Change<Tx, R>) -> R {
   backoff.retry(
     () => db.transaction(change),
     should_retry: e => e.code == "task_busy",
-    max_attempts: 18,
-    first_delay: 10ms,
-    max_delay: 500ms,
+    max_attempts,
+    first_delay,
+    max_delay,
   )
 }
 
@@ -316,7 +289,7 @@ pub fn when_free<R>(change: marks.Change<Tx, R>) -> R {
 // server's 512 ordinary slots while they wait.
 pub const may_wait: http.Options = http.Options { time_limit: 30s }
 
-fn task_busy() -> error.Error {
+pub fn task_busy() -> error.Error {
   error.unavailable("a task's row is locked", code: "task_busy")
 }
 
@@ -333,17 +306,17 @@ fn lock(edit tx: Tx, id: Int) -> Locked {
 }
 
 // Tasks in one transaction. More would keep their checkpoints waiting for longer.
-const batch_size = 100
+pub const batch_size = 100
 
 // Locks a batch of those tasks that nobody else holds, earliest deadline first.
-fn lock_most_urgent(edit tx: Tx, among: sql.Writable<Tasks, sql.Everyone>) -> List<Locked> {
+fn lock_batch(edit tx: Tx, among: sql.Writable<Tasks, sql.Everyone>) -> List<Locked> {
   tx.all<Locked>(
     "select * from {among} order by deadline, id limit {batch_size} for update skip locked"
   )
 }
 
-fn lock_free(edit tx: Tx, ids: [Int]) -> List<Locked> {
-  lock_most_urgent(edit tx, Tasks.rows().where("id = any({ids})"))
+fn lock_batch_among(edit tx: Tx, ids: [Int]) -> List<Locked> {
+  lock_batch(edit tx, Tasks.rows().where("id = any({ids})"))
 }
 
 fn lock_or_add(edit tx: Tx, host: Str, name: Str) -> Locked {
@@ -379,7 +352,9 @@ fn Recent.is_consistent(self) -> Bool {
     and @head.task.stage == (@latest?.to_stage else :healthy)
 }
 
-fn task_stuck(id: Int) -> error.Error { error.other("task {id}'s stage doesn't match its history") }
+pub fn task_stuck(id: Int) -> error.Error {
+  error.other("task {id}'s stage doesn't match its history")
+}
 
 fn Recent.record(edit self, id: Int, event: Event, now: Moment) -> Handled {
   // What's saved and what's returned are both just what the rules give. The new entries are in

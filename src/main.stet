@@ -22,6 +22,7 @@ import ./hosts
 import ./ledger
 import ./operators
 import ./oversight
+import ./postponing
 import ./reports
 import ./trouble
 
@@ -37,14 +38,14 @@ claim never uses ledger.save except [
   ledger.check_deadline,
 ]
 
-claim never uses ledger.save_each except [ledger.postpone, ledger.check_batch]
+claim never uses ledger.save_each except [ledger.postpone_batch, ledger.check_batch]
 claim never uses ledger.check_batch except [ledger.check_overdue]
 claim never uses ledger.lock_or_add except [ledger.report]
 claim never uses ledger.report except [reports.report]
 claim never uses ledger.clear except [oversight.clear_task]
 claim never uses ledger.retire except [oversight.retire_task]
-claim never uses ledger.postpone except [ledger.postpone_host]
-claim never uses ledger.postpone_host except [oversight.postpone_host]
+claim never uses ledger.postpone_batch except [postponing.postpone_host]
+claim never uses postponing.postpone_host except [oversight.postpone_host]
 
 fn add_routes(edit router: http.Router<Text>, opened: db.Database) {
   from opened

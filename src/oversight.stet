@@ -14,6 +14,7 @@ import server/verbs { Verbs }
 import ./escalation { Cause, Ending, Stage }
 import ./hosts { HostName }
 import ./ledger { Tasks }
+import ./postponing
 
 pub fn add_routes(edit router: http.Router<Text>) {
   router.read("GET /tasks", list_tasks)
@@ -169,8 +170,8 @@ data Postponed is Json { until: Moment, postponed: Int }
 
 fn postpone_host(operator: SignedIn<Text>, name: HostName, sent: Postponement) -> Postponed {
   claim if succeeds {
-    ledger.postpone_host.calls.size == 1
-      and ledger.postpone_host(name, result.until) returned result.postponed
+    postponing.postpone_host.calls.size == 1
+      and postponing.postpone_host(name, result.until) returned result.postponed
   }
 
   _ = error.found(db.one<Text>(hosts.host_named(name)))
@@ -184,5 +185,5 @@ fn postpone_host(operator: SignedIn<Text>, name: HostName, sent: Postponement) -
     ("host", "{name}"),
     ("until", "{until}"),
   ])
-  Postponed { until, postponed: ledger.postpone_host(name, until) }
+  Postponed { until, postponed: postponing.postpone_host(name, until) }
 }
