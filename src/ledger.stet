@@ -4,13 +4,10 @@ import backoff
 import error
 import logging
 import sql { Row }
-import tasks { limit_waits }
 import server/auth
 import server/db { Tx }
 import server/db_group
 import server/http
-import server/jobs
-import server/jobs_sql
 import server/marks
 import server/owned
 import server/row
@@ -49,8 +46,26 @@ pub fn past_runs_of(id: Int) -> sql.Rows<PastRuns> {
   PastRuns.rows().where("task_id = {id}").read_only()
 }
 
+// So that a job can have hosts take turns, a task's owner is its host.
+pub type HostKind {}
+pub HostKind is auth.TenantKind { name = "host" }
+pub type Host = owned.TenantOf<HostKind>
+
+pub type TasksByHost {}
+
+TasksByHost is tables.OfSecondOwner {
+  Table = Tasks
+  Owner = HostKind
+  owner_column = "host"
+}
+
+pub fn due_by_host(condition: sql.Where<TasksByHost>) -> owned.Due<TasksByHost, HostKind> {
+  TasksByHost.whole(Tasks.whole()).due_when(condition)
+}
+
 // ## What can happen to a task
-// A request calls these inside `when_free`.
+// Each of these fails with `task_busy` if the task is held, so a request calls it inside
+// `when_free`.
 
 pub data Reported { id: Int, is_accepted: Bool, task: Task }
 
@@ -122,6 +137,14 @@ pub fn retire(edit tx: Tx, id: Int, operator_id: Str) {
   _ = save(edit tx, locked, :retire(operator_id))
 }
 
+pub fn check_deadline(edit tx: Tx, id: Int) {
+  claim before save(_, locked, event) { event is :deadline_check and lock(id: id) returned locked }
+  claim if succeeds { save returned _ }
+
+  locked = lock(edit tx, id)
+  _ = save(edit tx, locked, :deadline_check)
+}
+
 // ## What can happen to a batch of tasks
 
 // The ids of the tasks that a batch took, how many got the new deadline, and which were stuck.
@@ -148,38 +171,10 @@ pub fn postpone_batch(edit tx: Tx, ids: [Int], until: Moment) -> PostponedBatch 
   batch
 }
 
-// ## Watching deadlines
+pub data CheckedBatch { is_full: Bool, failed: List<Int> = [] }
 
-// How long a task whose check has failed is left out of the batches, so that it doesn't hold up the
-// others. Meanwhile `catch_up_by_host` tries it by itself.
-const set_aside_for = 30s
-
-// Escalates each task whose deadline has passed while it could be heard, until the server stops.
-// `jobs_sql.times` can't do this, since it goes by the clock alone.
-pub fn watch_deadlines() {
-  var set_aside = Map<Int, MonotonicTime>()
-  while trouble.wait_for_look() {
-    set_aside.retain((_, failed_at) => Clock.monotonic() - failed_at < set_aside_for)
-    check_overdue(edit set_aside) catch e { logging.error("deadlines couldn't be checked: {e}") }
-  }
-}
-
-fn check_overdue(edit set_aside: Map<Int, MonotonicTime>) {
-  claim before check_batch(_, given, _) { last trouble.heard_until returned some(given) }
-
-  while trouble.heard_until() is some(heard_until) {
-    skipped = set_aside.keys()
-
-    // Without a time limit, a connection that has gone silent could keep this waiting.
-    batch = limit_waits(30s, () => db.transaction(tx => check_batch(edit tx, heard_until, skipped)))
-    for id in batch.failed { set_aside[id] = Clock.monotonic() }
-    if not batch.is_full { return }
-  }
-}
-
-data Checked { is_full: Bool, failed: List<Int> = [] }
-
-fn check_batch(edit tx: Tx, heard_until: Moment, skipped: [Int]) -> Checked {
+// Checks the earliest deadlines up to `heard_until`, except those of held or `skipped` tasks.
+pub fn check_batch(edit tx: Tx, heard_until: Moment, skipped: [Int]) -> CheckedBatch {
   claim before save_each(_, locked, event) {
     event is :deadline_check and lock_batch returned locked
   }
@@ -193,7 +188,7 @@ fn check_batch(edit tx: Tx, heard_until: Moment, skipped: [Int]) -> Checked {
     Tasks.rows()
       .where("deadline <= {heard_until} and id not in (select unnest({skipped}::int8[]))"),
   )
-  var checked = Checked { is_full: locked.size == batch_size }
+  var checked = CheckedBatch { is_full: locked.size == batch_size }
   if locked.is_empty() { return checked }
   results = tx.savepoint(same => save_each(edit same, locked, :deadline_check)) catch e {
     checked.failed = locked.map(it => it.id)
@@ -209,51 +204,6 @@ fn check_batch(edit tx: Tx, heard_until: Moment, skipped: [Int]) -> Checked {
   }
 
   checked
-}
-
-fn check_deadline(edit tx: Tx, id: Int) {
-  claim before save(_, locked, event) { event is :deadline_check and lock(id: id) returned locked }
-  claim if succeeds { save returned _ }
-
-  locked = lock(edit tx, id)
-  _ = save(edit tx, locked, :deadline_check)
-}
-
-// For the job below, a task's owner is its host.
-type HostKind {}
-HostKind is auth.TenantKind { name = "host" }
-type Host = owned.TenantOf<HostKind>
-
-type TasksByHost {}
-
-TasksByHost is tables.OfSecondOwner {
-  Table = Tasks
-  Owner = HostKind
-  owner_column = "host"
-}
-
-// Checks the deadlines that `watch_deadlines` is late for. Here hosts take turns, so one with
-// thousands of silent tasks doesn't delay the others. This job can't replace that one, since it
-// waits for a locked row. That's also why it only gets a few connections.
-pub fn catch_up_by_host() {
-  jobs_sql.run_due_as_owner(
-    "late_deadlines",
-    () => TasksByHost.whole(Tasks.whole()).due_when(
-      "deadline < now() - interval '0.5 seconds' and deadline <= {trouble.heard_until()}"
-    ),
-    "deadline",
-    once_per: "id",
-    check_late_deadline,
-    (_: Host, _: jobs.Job<()>) => {},
-    (_: Host, edit _tx: Tx, _: Locked?, _: ()) => {},
-    jobs.Options { max_concurrent: 3, max_concurrent_per_owner: 2 },
-  )
-}
-
-// Returns none to say that there's no call to make, so the job's other two steps never run.
-fn check_late_deadline(_: Host, edit tx: Tx, task: Locked, _was_cut_short: Bool) -> ()? {
-  check_deadline(edit tx, task.id)
-  none
 }
 
 // ## Locking

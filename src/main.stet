@@ -2,7 +2,9 @@
 //
 // escalation.stet has the rules, ledger.stet applies them to stored tasks, and database.stet has
 // the tables. Hosts call the routes in reports.stet, and operators call those in oversight.stet,
-// hosts.stet and operators.stet. trouble.stet notices when tasks may not have been heard.
+// hosts.stet and operators.stet. deadlines.stet finds the deadlines that have passed, and
+// postponing.stet works through a host's tasks. trouble.stet notices when tasks may not have been
+// heard, and health.stet answers the health check.
 
 import cores
 import settings
@@ -17,6 +19,7 @@ import server/members_sql
 import server/session
 import server/session_sql
 import ./database
+import ./deadlines
 import ./health
 import ./hosts
 import ./ledger
@@ -39,7 +42,8 @@ claim never uses ledger.save except [
 ]
 
 claim never uses ledger.save_each except [ledger.postpone_batch, ledger.check_batch]
-claim never uses ledger.check_batch except [ledger.check_overdue]
+claim never uses ledger.check_batch except [deadlines.check_overdue]
+claim never uses ledger.check_deadline except [deadlines.check_late_deadline]
 claim never uses ledger.lock_or_add except [ledger.report]
 claim never uses ledger.report except [reports.report]
 claim never uses ledger.clear except [oversight.clear_task]
@@ -60,8 +64,8 @@ fn add_routes(edit router: http.Router<Text>, opened: db.Database) {
   reports.add_routes(edit router)
   oversight.add_routes(edit router)
   router.background(() => trouble.keep_looking(opened))
-  router.background(ledger.watch_deadlines)
-  router.background(ledger.catch_up_by_host)
+  router.background(deadlines.watch)
+  router.background(deadlines.catch_up_by_host)
   router.background(health.keep_recovering)
   router.health("/healthz", health.is_good)
 }

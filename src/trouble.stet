@@ -61,7 +61,7 @@ pub data Sight is Row {
   open: List<Text> = [],
 }
 
-// A wait for a task's row is left out, since only `ledger.catch_up_by_host` waits for one, and
+// A wait for a task's row is left out, since only `deadlines.catch_up_by_host` waits for one, and
 // that holds up no checkpoint. A commit that waits for a standby blocks itself. A database that
 // can't be written to gives no row.
 fn what_is_blocking() -> sql.Statement<Sight> {
