@@ -158,13 +158,13 @@ pub fn postpone_batch(edit tx: Tx, ids: [Int], until: Moment) -> PostponedBatch 
 
   locked = lock_batch_among(edit tx, ids)
   var batch = PostponedBatch { taken: Set.of(locked.map(it => it.id)) }
-  for i, handled in save_each(edit tx, locked, :postpone(until)) {
-    if handled is some(done) {
-      if done.task.deadline == until and locked[i].head.task.deadline != until {
+  for i, saved in save_each(edit tx, locked, :postpone(until)) {
+    match saved {
+      :done(handled) => if handled.task.deadline == until
+          and locked[i].head.task.deadline != until {
         batch.postponed += 1
       }
-    } else {
-      batch.stuck.push(locked[i].id)
+      :stuck => batch.stuck.push(locked[i].id)
     }
   }
 
@@ -196,8 +196,8 @@ pub fn check_batch(edit tx: Tx, heard_until: Moment, skipped: [Int]) -> CheckedB
     return checked
   }
 
-  for i, handled in results {
-    if handled is none {
+  for i, saved in results {
+    if saved is :stuck {
       logging.error("a deadline couldn't be checked: {task_stuck(locked[i].id)}")
       checked.failed.push(locked[i].id)
     }
@@ -302,19 +302,24 @@ fn Recent.is_consistent(self) -> Bool {
     and @head.task.stage == (@latest?.to_stage else :healthy)
 }
 
+// A task is stuck if its stage doesn't match its history. It's then left as it is.
+type Saved = done(Handled) | stuck
+
 pub fn task_stuck(id: Int) -> error.Error {
   error.other("task {id}'s stage doesn't match its history")
 }
 
-fn Recent.record(edit self, id: Int, event: Event, now: Moment) -> Handled {
+fn Recent.record(edit self, event: Event, now: Moment) -> Saved {
+  claim (result is :stuck) == not (old self).is_consistent()
+  claim if result is :stuck { self == old self }
+
   // What's saved and what's returned are both just what the rules give. The new entries are in
   // order with no gap, and those that were there stay as they are.
-  claim succeeds == (old self).is_consistent()
-  claim if succeeds {
-    result == escalation.handle((old @head).task, event, now)
-      and @head.task == result.task
-      and @past_run == result.past_run
-      and listed(@first) + listed(@second) == listed(result.miss) + listed(result.recovery)
+  claim if result is :done(handled) {
+    handled == escalation.handle((old @head).task, event, now)
+      and @head.task == handled.task
+      and @past_run == handled.past_run
+      and listed(@first) + listed(@second) == listed(handled.miss) + listed(handled.recovery)
       and (@first is not none or @second is none)
       and @latest == old @latest
       and @head.change_count
@@ -322,17 +327,17 @@ fn Recent.record(edit self, id: Int, event: Event, now: Moment) -> Handled {
   }
 
   // The history ends at the task's stage.
-  claim if succeeds {
+  claim if result is :done(_) {
     @head.task.stage == ((@second else @first else @latest)?.to_stage else :healthy)
   }
 
-  if not @is_consistent() { fail task_stuck(id) }
+  if not @is_consistent() { return :stuck }
   handled = escalation.handle(@head.task, event, now)
   @head.task = handled.task
   @past_run = handled.past_run
   if handled.miss is some(miss) { @add_entry(miss) }
   if handled.recovery is some(recovery) { @add_entry(recovery) }
-  handled
+  :done(handled)
 }
 
 fn Recent.add_entry(edit self, change: Change) {
@@ -381,66 +386,51 @@ fn Recent.add_groups(
   }
 }
 
-fn save(edit tx: Tx, locked: Locked, event: Event) -> Handled {
-  claim before Recent.record(_, _, recorded, at) {
+// Applies the rules to each task, and stores what they decide.
+fn save_each(edit tx: Tx, all_locked: [Locked], event: Event) -> List<Saved> {
+  claim before Recent.record(_, recorded, at) {
     recorded == event and last Tx.one<Moment> returned some(at)
   }
 
-  claim if succeeds { last Recent.record returned result }
-
-  // All copies of the server share the database's clock. It's read once the lock is held, so that a
-  // history's times are in order.
-  now = row.required(tx.one<Moment>("select clock_timestamp()"))
-  (handled, _) = db_group.update_several(
-    edit tx,
-    Recent {},
-    (recent, groups) => recent.add_groups(edit groups, locked, event, now),
-    recent => {
-      // The library stores what this leaves, and reads it back to check. The proofs stop there.
-      claim if succeeds {
-        recent.head.task == result.task and recent.past_run == result.past_run
-      }
-
-      recent.record(locked.id, event, now)
-    },
-  )
-
-  log_changes(edit tx, locked, handled)
-  handled
-}
-
-// Like `save` for each task, in far fewer statements. One that's stuck is left alone, and gets
-// none.
-fn save_each(edit tx: Tx, all_locked: [Locked], event: Event) -> List<Handled?> {
-  claim before Recent.record(_, _, recorded, at) {
-    recorded == event and last Tx.one<Moment> returned some(at)
-  }
-
+  // All copies of the server share the database's clock. It's read once the locks are held, so that
+  // a history's times are in order.
   now = row.required(tx.one<Moment>("select clock_timestamp()"))
   results = db_group.update_each(
     edit tx,
     all_locked,
     Recent {},
     (recent, groups, locked) => recent.add_groups(edit groups, locked, event, now),
-    (recent, locked) => {
-      claim if succeeds {
-        if result is some(handled) {
-          handled == escalation.handle((old recent).head.task, event, now)
-            and recent.head.task == handled.task
-        } else {
-          recent == old recent and not recent.is_consistent()
-        }
+    (recent, _) => {
+      // The library stores what this leaves, and reads it back to check. The proofs stop there.
+      claim if result is :done(handled) {
+        handled == escalation.handle((old recent).head.task, event, now)
+          and recent.head.task == handled.task
+          and recent.past_run == handled.past_run
+      } else {
+        recent == old recent and not recent.is_consistent()
       }
 
-      if recent.is_consistent() { some(recent.record(locked.id, event, now)) } else { none }
+      recent.record(event, now)
     },
   )
 
-  for i, result in results {
-    if result is some(handled) { log_changes(edit tx, all_locked[i], handled) }
+  for i, saved in results {
+    if saved is :done(handled) { log_changes(edit tx, all_locked[i], handled) }
   }
 
   results
+}
+
+// For a request or a check that's about one task, and so can't go on if that one is stuck.
+fn save(edit tx: Tx, locked: Locked, event: Event) -> Handled {
+  claim before Recent.record(_, recorded, at) {
+    recorded == event and last Tx.one<Moment> returned some(at)
+  }
+
+  claim if succeeds { last Recent.record returned :done(result) }
+
+  :done(handled) = save_each(edit tx, [locked], event)[0] else fail task_stuck(locked.id)
+  handled
 }
 
 fn log_changes(edit tx: Tx, locked: Locked, handled: Handled) {

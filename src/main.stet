@@ -30,8 +30,8 @@ import ./reports
 import ./trouble
 
 // Apart from the library's own tables, only these write to the database. So once a task has been
-// added, it only changes in `ledger.save` or `ledger.save_each`.
-claim never uses Db.write except [ledger.save, ledger.save_each, ledger.lock_or_add, hosts.add_host]
+// added, it only changes in `ledger.save_each`.
+claim never uses Db.write except [ledger.save_each, ledger.lock_or_add, hosts.add_host]
 
 // Each kind of event has one way in, whose own claims say what it passes on.
 claim never uses ledger.save except [
@@ -41,7 +41,7 @@ claim never uses ledger.save except [
   ledger.check_deadline,
 ]
 
-claim never uses ledger.save_each except [ledger.postpone_batch, ledger.check_batch]
+claim never uses ledger.save_each except [ledger.save, ledger.postpone_batch, ledger.check_batch]
 claim never uses ledger.check_batch except [deadlines.check_overdue]
 claim never uses ledger.check_deadline except [deadlines.check_late_deadline]
 claim never uses ledger.lock_or_add except [ledger.report]
