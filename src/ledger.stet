@@ -14,7 +14,7 @@ import server/row
 import server/row_ids
 import server/tables
 import ./escalation { Change, Checkpoint, Event, Handled, PastRun, Task }
-import ./trouble { Outlook }
+import ./trouble { Clearance }
 
 // ## Reading
 
@@ -75,7 +75,7 @@ pub fn report(
   host: Str,
   name: Str,
   checkpoint: Checkpoint,
-  outlook: Outlook,
+  clearance: Clearance,
 ) -> Reported {
   claim before save(_, locked, event) {
     event == :checkpoint(checkpoint) and lock_or_add(host: host, name: name) returned locked
@@ -89,7 +89,7 @@ pub fn report(
 
   // The rules are only skipped while the checks are paused, for a checkpoint that they'd ignore.
   claim if succeeds and save.calls.size == 0 {
-    Outlook.heard_until(outlook, _) returned none
+    Clearance.is_paused(clearance, _) returned true
       and any lock_or_add(_, on, named) returned locked {
         on == host
           and named == name
@@ -102,7 +102,7 @@ pub fn report(
 
   // An ignored checkpoint is just a deadline check, so it's paused with the others. Otherwise one
   // that's sent again after an outage would count a miss, and the task's next could count another.
-  if not locked.head.task.accepts(checkpoint) and outlook.heard_until(Clock.monotonic()) is none {
+  if not locked.head.task.accepts(checkpoint) and clearance.is_paused(Clock.monotonic()) {
     return Reported { id: locked.id, is_accepted: false, task: locked.head.task }
   }
 

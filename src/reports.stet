@@ -9,7 +9,7 @@ import server/owned
 import server/verbs { Verbs }
 import ./escalation { Checkpoint, Run, Seconds, Sequence, Stage }
 import ./ledger
-import ./trouble { Outlook }
+import ./trouble { Clearance }
 
 pub fn add_routes(edit router: http.Router<Text>) {
   // These take only a host's key, and no other route takes one.
@@ -51,11 +51,14 @@ fn report_when_free(caller: SignedIn<Text>, sent: Report) -> Receipt {
   claim before report(by, _, passed, _) { by.id == caller.id and passed == sent }
   claim if succeeds { last report returned result }
 
-  outlook = trouble.outlook()
-  ledger.when_free(tx => report(caller, edit tx, sent, outlook))
+  // This is taken before any wait, so that it grows old meanwhile, and counts as paused after two
+  // seconds or so. An ignored checkpoint that was held up then leaves a miss for the checks to
+  // count (NOTES.md), even if the hold paused nothing.
+  clearance = trouble.clearance()
+  ledger.when_free(tx => report(caller, edit tx, sent, clearance))
 }
 
-fn report(caller: SignedIn<Text>, edit tx: Tx, sent: Report, outlook: Outlook) -> Receipt {
+fn report(caller: SignedIn<Text>, edit tx: Tx, sent: Report, clearance: Clearance) -> Receipt {
   claim before ledger.report(_, host, name, checkpoint, _) {
     api_keys_sql.lock_device returned host
       and name == sent.task
@@ -110,7 +113,7 @@ fn report(caller: SignedIn<Text>, edit tx: Tx, sent: Report, outlook: Outlook) -
   }
 
   ledger.Reported { id, is_accepted, task } =
-    ledger.report(edit tx, host, sent.task, checkpoint, outlook)
+    ledger.report(edit tx, host, sent.task, checkpoint, clearance)
   Receipt {
     accepted: is_accepted,
     task_id: id,
