@@ -31,14 +31,15 @@ pub data Task {
 
 pub Task is Row
 
-// A finish's `due_in_seconds` is for the next run. Only a finish may leave it out.
+// `interval_seconds` is the time until the next checkpoint is due, which after a finish is the next
+// run's first. Only a finish may leave it out.
 pub data Checkpoint {
   run: Run,
   sequence: Sequence,
   finished: Bool,
-  due_in_seconds: Seconds?,
+  interval_seconds: Seconds?,
   stage_seconds: Seconds? = none,
-} where finished or due_in_seconds is not none
+} where finished or interval_seconds is not none
 
 // A clear or a retire has the id of its operator, and a postponement has the deadline that it
 // gives.
@@ -164,7 +165,7 @@ pub fn handle(task: Task, event: Event, now: Moment) -> Handled {
       and after.sequence == checkpoint.sequence
       and after.finished == checkpoint.finished
       and after.stage_seconds == checkpoint.stage_seconds
-      and if checkpoint.due_in_seconds is some(seconds) {
+      and if checkpoint.interval_seconds is some(seconds) {
         after.deadline == now + Duration.from_seconds(seconds) and after.interval_seconds == seconds
       } else {
         after.deadline is none
@@ -305,7 +306,7 @@ fn step(task: Task, event: Event, now: Moment) -> Outcome {
       and after.sequence == checkpoint.sequence
       and after.finished == checkpoint.finished
       and after.stage_seconds == checkpoint.stage_seconds
-      and if checkpoint.due_in_seconds is some(seconds) {
+      and if checkpoint.interval_seconds is some(seconds) {
         after.deadline == now + Duration.from_seconds(seconds) and after.interval_seconds == seconds
       } else {
         after.deadline is none
@@ -343,7 +344,7 @@ fn step(task: Task, event: Event, now: Moment) -> Outcome {
       or event is :retire(_)
       or (event is :checkpoint(checkpoint)
         and checkpoint.finished
-        and checkpoint.due_in_seconds is none)
+        and checkpoint.interval_seconds is none)
   }
 
   // Only its own checkpoint or a retire changes a task that has finished with no next run.
@@ -395,9 +396,9 @@ fn take_checkpoint(task: Task, checkpoint: Checkpoint, now: Moment) -> Outcome {
     run: checkpoint.run,
     sequence: checkpoint.sequence,
     finished: checkpoint.finished,
-    interval_seconds: checkpoint.due_in_seconds else task.interval_seconds,
+    interval_seconds: checkpoint.interval_seconds else task.interval_seconds,
     stage_seconds: checkpoint.stage_seconds,
-    deadline: checkpoint.due_in_seconds.map(seconds => now + Duration.from_seconds(seconds)),
+    deadline: checkpoint.interval_seconds.map(seconds => now + Duration.from_seconds(seconds)),
     run_started_at: if is_new_run { now } else { task.run_started_at },
     finished_at: if checkpoint.finished { now } else { none },
   }
@@ -594,7 +595,7 @@ pub proof fn always_watched(task: Task, event: Event, now: Moment) {
   spec after = handled.task
   claim if after.deadline is none and after.stage != :halt and is_live(after) {
     if handled.is_accepted and event is :checkpoint(checkpoint) {
-      checkpoint.finished and checkpoint.due_in_seconds is none
+      checkpoint.finished and checkpoint.interval_seconds is none
     } else {
       after == task
     }

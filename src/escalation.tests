@@ -1,7 +1,7 @@
 fn at(seconds: u32) -> Moment { Moment.from_seconds(seconds) }
 
-fn report(sequence: Sequence, due_in_seconds: Seconds? = 60, run: Run = 0) -> Event {
-  :checkpoint(Checkpoint { run, sequence, finished: due_in_seconds is none, due_in_seconds })
+fn report(sequence: Sequence, interval_seconds: Seconds? = 60, run: Run = 0) -> Event {
+  :checkpoint(Checkpoint { run, sequence, finished: interval_seconds is none, interval_seconds })
 }
 
 // Reports once at time 0, with the sequence number 5, and then misses a deadline each minute.
@@ -90,7 +90,7 @@ test "a task that has finished is left alone until it reports again" {
 }
 
 test "a finish that names its next run is escalated and cleared with that as the time allowed" {
-  finish = Checkpoint { run: 0, sequence: 6, finished: true, due_in_seconds: 900 }
+  finish = Checkpoint { run: 0, sequence: 6, finished: true, interval_seconds: 900 }
   waiting = step(after_misses(each(0, 2)), :checkpoint(finish), at(130)).task
   expect waiting.stage == :healthy and waiting.finished and waiting.deadline == at(1_030)
   warned = step(waiting, :deadline_check, at(1_030)).task
@@ -99,7 +99,14 @@ test "a finish that names its next run is escalated and cleared with that as the
 }
 
 test "a stage's own length outlasts a clear, and only an accepted checkpoint replaces it" {
-  slow = Checkpoint { run: 0, sequence: 5, finished: false, due_in_seconds: 1, stage_seconds: 600 }
+  slow = Checkpoint {
+    run: 0,
+    sequence: 5,
+    finished: false,
+    interval_seconds: 1,
+    stage_seconds: 600,
+  }
+
   warned = step(step(Task {}, :checkpoint(slow), at(0)).task, :deadline_check, at(1)).task
   expect warned.deadline == at(601)
 

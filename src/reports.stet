@@ -34,6 +34,34 @@ data Report is Json {
   stage_seconds: Seconds? = none,
 }
 
+// Fails with 400 if the fields don't go together.
+fn Report.validate(self) {
+  // A deadline that's left out by mistake mustn't turn the watchdog off.
+  if @finished == (@due_in_seconds is not none) {
+    fail error.bad_request("Send either due_in_seconds or \"finished\": true.")
+  }
+
+  if @next_run_in_seconds is not none and not @finished {
+    fail error.bad_request("Send next_run_in_seconds only with \"finished\": true.")
+  }
+
+  if @stage_seconds is not none and @due_in_seconds is none and @next_run_in_seconds is none {
+    fail error.bad_request("Send stage_seconds only with due_in_seconds or next_run_in_seconds.")
+  }
+}
+
+fn Report.as_checkpoint(self) -> Checkpoint {
+  proved require @finished or @due_in_seconds is not none
+
+  Checkpoint {
+    run: @run,
+    sequence: @sequence,
+    finished: @finished,
+    interval_seconds: @due_in_seconds else @next_run_in_seconds,
+    stage_seconds: @stage_seconds,
+  }
+}
+
 // The task as it now is, so that a host whose checkpoint was ignored can see what numbers to beat.
 data Receipt {
   accepted: Bool,
@@ -46,6 +74,19 @@ data Receipt {
 }
 
 Receipt is Json { writes_null = true }
+
+fn receipt_for(reported: ledger.Reported) -> Receipt {
+  task = reported.task
+  Receipt {
+    accepted: reported.is_accepted,
+    task_id: reported.id,
+    stage: task.stage,
+    run: task.run,
+    sequence: task.sequence,
+    finished: task.finished,
+    deadline: task.deadline,
+  }
+}
 
 fn report_when_free(caller: SignedIn<Text>, sent: Report) -> Receipt {
   claim before report(by, _, passed, _) { by.id == caller.id and passed == sent }
@@ -66,11 +107,11 @@ fn report(caller: SignedIn<Text>, edit tx: Tx, sent: Report, clearance: Clearanc
       and checkpoint.sequence == sent.sequence
       and checkpoint.finished == sent.finished
       and checkpoint.stage_seconds == sent.stage_seconds
-      and (checkpoint.stage_seconds is none or checkpoint.due_in_seconds is not none)
+      and (checkpoint.stage_seconds is none or checkpoint.interval_seconds is not none)
       and if sent.finished {
-        checkpoint.due_in_seconds == sent.next_run_in_seconds and sent.due_in_seconds is none
+        checkpoint.interval_seconds == sent.next_run_in_seconds and sent.due_in_seconds is none
       } else {
-        checkpoint.due_in_seconds == sent.due_in_seconds
+        checkpoint.interval_seconds == sent.due_in_seconds
           and sent.due_in_seconds is not none
           and sent.next_run_in_seconds is none
       }
@@ -89,40 +130,9 @@ fn report(caller: SignedIn<Text>, edit tx: Tx, sent: Report, clearance: Clearanc
   }
 
   host = api_keys_sql.lock_device(edit tx, caller)
-
-  // A deadline that's left out by mistake mustn't turn the watchdog off.
-  if sent.finished == (sent.due_in_seconds is not none) {
-    fail error.bad_request("Send either due_in_seconds or \"finished\": true.")
-  }
-
-  if sent.next_run_in_seconds is not none and not sent.finished {
-    fail error.bad_request("Send next_run_in_seconds only with \"finished\": true.")
-  }
-
-  due_in_seconds = sent.due_in_seconds else sent.next_run_in_seconds
-  if sent.stage_seconds is not none and due_in_seconds is none {
-    fail error.bad_request("Send stage_seconds only with due_in_seconds or next_run_in_seconds.")
-  }
-
-  checkpoint = Checkpoint {
-    run: sent.run,
-    sequence: sent.sequence,
-    finished: sent.finished,
-    due_in_seconds,
-    stage_seconds: sent.stage_seconds,
-  }
-
-  ledger.Reported { id, is_accepted, task } =
-    ledger.report(edit tx, host, sent.task, checkpoint, clearance)
-  Receipt {
-    accepted: is_accepted,
-    task_id: id,
-    stage: task.stage,
-    run: task.run,
-    sequence: task.sequence,
-    finished: task.finished,
-    deadline: task.deadline,
-  }
+  sent.validate()
+  reported = ledger.report(edit tx, host, sent.task, sent.as_checkpoint(), clearance)
+  receipt_for(reported)
 }
 
 // `change_number` is new for each escalation of a task, so a host can carry each out once. A
