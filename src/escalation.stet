@@ -136,8 +136,11 @@ pub fn Task.is_valid(self) -> Bool {
   }
 }
 
-// A deadline has been missed even if a request gets here before the job does. So this checks the
-// deadline, and then takes the event's own step.
+// A deadline has been missed even if a request gets here before the deadline check does. So this
+// checks the deadline, and then takes the event's own step.
+//
+// These claims say what each event does. The proofs at the end of the file overlap them on purpose.
+// They start from the harm that must never happen, so they can catch a rule that's wrong.
 pub fn handle(task: Task, event: Event, now: Moment) -> Handled {
   spec after = result.task
   spec is_missed =
@@ -278,80 +281,10 @@ fn Task.as_past_run(self, now: Moment) -> PastRun? {
 }
 
 // Returns the task as it is after one step, and the entry for its history if its stage changed.
+//
+// This needs no claims of its own. Only `handle` calls it, and the prover reads through it for the
+// claims there and the proofs below.
 fn step(task: Task, event: Event, now: Moment) -> Outcome {
-  spec after = result.task
-  spec is_missed =
-    is_live(task) and event is :deadline_check and task.deadline is some(due) and due <= now
-
-  // A missed deadline moves a task exactly one stage forward, and nothing else moves it forward.
-  claim if is_missed and task.stage != :halt { rank(after.stage) == rank(task.stage) + 1 }
-  claim if rank(after.stage) > rank(task.stage) { is_missed }
-
-  // A check leaves a task alone if it's on time, has no deadline or has been halted.
-  claim if event is :deadline_check and (not is_missed or task.stage == :halt) { after == task }
-
-  // Each stage lasts as long as the last checkpoint allowed for it.
-  claim if event is not :checkpoint(_) {
-    after.interval_seconds == task.interval_seconds and after.stage_seconds == task.stage_seconds
-  }
-
-  claim if event is :deadline_check | :clear(_) and after != task and after.stage != :halt {
-    after.deadline == now + time_allowed(task, after.stage)
-  }
-
-  // A new checkpoint or a clear returns a task to healthy, and nothing else moves it back.
-  claim if is_live(task) and event is :checkpoint(checkpoint) and is_newer(checkpoint, task) {
-    after.stage == :healthy
-      and after.run == checkpoint.run
-      and after.sequence == checkpoint.sequence
-      and after.finished == checkpoint.finished
-      and after.stage_seconds == checkpoint.stage_seconds
-      and if checkpoint.interval_seconds is some(seconds) {
-        after.deadline == now + Duration.from_seconds(seconds) and after.interval_seconds == seconds
-      } else {
-        after.deadline is none
-      }
-  }
-
-  claim if is_live(task) and event is :clear(_) { after.stage == :healthy }
-  claim if event is :clear(_) and task.stage == :healthy { after == task }
-  claim if rank(after.stage) < rank(task.stage) { event is :checkpoint(_) | :clear(_) }
-
-  // Any other checkpoint changes nothing, and no other event forgets the last one's numbers.
-  claim if event is :checkpoint(checkpoint) and not is_newer(checkpoint, task) { after == task }
-  claim if event is not :checkpoint(_) { after.run == task.run and after.sequence == task.sequence }
-
-  // The history gets an entry just when the stage changes, and it tells the truth.
-  claim (result.change is none) == (after.stage == task.stage)
-  claim if result.change is some(change) {
-    change.from_stage == task.stage
-      and change.to_stage == after.stage
-      and change.at == now
-      and change.run == after.run
-      and match event {
-        :deadline_check =>
-          change.cause == :missed_deadline and change.missed_deadline == task.deadline
-        :checkpoint(checkpoint) =>
-          change.cause == :checkpoint and change.sequence == checkpoint.sequence
-        :clear(operator_id) => change.cause == :clear and change.operator_id == operator_id
-        :retire(_) | :postpone(_) => false
-      }
-  }
-
-  // A task never drops out of sight, unless it's halted or retired, or finishes with no next run.
-  claim if task.deadline is not none and after.deadline is none {
-    after.stage == :halt
-      or event is :retire(_)
-      or (event is :checkpoint(checkpoint)
-        and checkpoint.finished
-        and checkpoint.interval_seconds is none)
-  }
-
-  // Only its own checkpoint or a retire changes a task that has finished with no next run.
-  claim if is_idle(task) and after != task { event is :checkpoint(_) | :retire(_) }
-
-  claim if task.is_valid() { after.is_valid() }
-
   if task.is_retired() { return Outcome { task } }
   match event {
     :deadline_check => check_deadline(task, now)
@@ -491,6 +424,12 @@ spec fn with_entry(history: [Change], entry: Change?) -> [Change] {
   if entry is some(change) { history + [change] } else { history }
 }
 
+// ## What must never happen
+
+// A Moment stops at its latest value, so near that, a new deadline might not be in the future. Two
+// proofs rule that out by this limit.
+const year_10000 = Moment.from_seconds(253_402_300_800)
+
 // Replaying a task's history gives its stage: at the start, and after any event.
 pub proof fn history_replays(task: Task, history: [Change], event: Event, now: Moment) {
   require replay(history) == rank(task.stage)
@@ -506,7 +445,7 @@ pub proof fn history_replays(task: Task, history: [Change], event: Event, now: M
 // reported, or been escalated or cleared, gets all the time that its last checkpoint allowed at
 // that stage.
 pub proof fn never_rushed(task: Task, event: Event, now: Moment, next: Event, again: Moment) {
-  require now < Moment.from_seconds(253_402_300_800)  // the year 10000
+  require now < year_10000
 
   spec first = handle(task, event, now).task
   spec is_only_postponed = event is :postpone(_) and first.stage == task.stage
@@ -539,28 +478,31 @@ pub proof fn postponing_never_hurries(
 // Postponing is no recovery, and hides no miss. The stage and the history are as a check leaves
 // them.
 pub proof fn postponing_forgives_nothing(task: Task, until: Moment, now: Moment) {
-  spec job = handle(task, :deadline_check, now)
+  spec checked = handle(task, :deadline_check, now)
   spec postponed = handle(task, :postpone(until), now)
-  claim postponed == Handled { ..job, task: Task { ..job.task, deadline: postponed.task.deadline } }
+  claim postponed
+    == Handled { ..checked, task: Task { ..checked.task, deadline: postponed.task.deadline } }
 }
 
-// It makes no difference to a task or its history whether the job got there just before a request.
-pub proof fn job_may_come_first(task: Task, event: Event, now: Moment) {
-  require now < Moment.from_seconds(253_402_300_800)
+// It makes no difference to a task or its history whether a deadline check got there just before a
+// request.
+pub proof fn check_may_come_first(task: Task, event: Event, now: Moment) {
+  require now < year_10000
 
-  spec job = handle(task, :deadline_check, now)
-  spec request = handle(job.task, event, now)
-  claim request.miss is none and handle(task, event, now) == Handled { ..request, miss: job.miss }
+  spec checked = handle(task, :deadline_check, now)
+  spec request = handle(checked.task, event, now)
+  claim request.miss is none
+    and handle(task, event, now) == Handled { ..request, miss: checked.miss }
 }
 
-// A checkpoint that's ignored does nothing that the job wouldn't have done.
+// A checkpoint that's ignored does nothing that a deadline check wouldn't have done.
 pub proof fn ignored_is_harmless(task: Task, checkpoint: Checkpoint, now: Moment) {
   spec handled = handle(task, :checkpoint(checkpoint), now)
   claim if not handled.is_accepted { handled == handle(task, :deadline_check, now) }
 }
 
-// Nothing that an operator or the job does can get a task restarted, if it has finished with no
-// next run.
+// Nothing that an operator or a deadline check does can get a task restarted, if it has finished
+// with no next run.
 pub proof fn finished_is_left_alone(task: Task, event: Event, now: Moment) {
   require is_idle(task), event is not :checkpoint(_)
 

@@ -46,7 +46,7 @@ pub fn past_runs_of(id: Int) -> sql.Rows<PastRuns> {
   PastRuns.rows().where("task_id = {id}").read_only()
 }
 
-// So that a job can have hosts take turns, a task's owner is its host.
+// So that the catch-up job can have hosts take turns, a task's owner is its host.
 pub type HostKind {}
 pub HostKind is auth.TenantKind { name = "host" }
 pub type Host = owned.TenantOf<HostKind>

@@ -386,7 +386,7 @@ test "only a newer checkpoint from its own host brings a task back" {
   })
 }
 
-test "a late checkpoint counts as a miss, even if it gets there before the job" {
+test "a late checkpoint counts as a miss, even if it gets there before the deadline check" {
   with_server(() => {
     root = log_in("root")
     web = new_host(root, "web")
@@ -405,7 +405,7 @@ test "an old checkpoint for an overdue task is ignored, and the miss still count
     id = report(web, "backup", 5, 600).int_at("task_id")
     for index, (sequence, stage) in [(4, "warn"), (5, "restart"), (0, "isolate"), (5, "halt")] {
       move_clock(11m)
-      expect history_of(root, id).size == index  // The job hasn't noticed yet.
+      expect history_of(root, id).size == index  // No check has noticed yet.
       ignored = report(web, "backup", sequence, 7_200)
       expect not is_accepted(ignored)
       expect ignored.text_at("stage") == stage and ignored.int_at("sequence") == 5
@@ -503,7 +503,7 @@ test "clearing a task that has finished doesn't start watching it again" {
   })
 }
 
-test "a late clear counts the miss, even if it gets there before the job" {
+test "a late clear counts the miss, even if it gets there before the deadline check" {
   with_server(() => {
     root = log_in("root")
     first = report(new_host(root, "web"), "backup", 1)
@@ -652,7 +652,7 @@ test "a retired task stays at its stage, while another host's of that name is ha
   })
 }
 
-test "a late retire counts the miss, even if it gets there before the job" {
+test "a late retire counts the miss, even if it gets there before the deadline check" {
   with_server(() => {
     root = log_in("root")
     id = report(new_host(root, "web"), "backup", 1).int_at("task_id")
@@ -919,7 +919,7 @@ test "a checkpoint that leaves out a stage's length ends it, and a late new run 
 
     expect is_accepted(report_run(web, "slow", 1, 2, 1))
     move_clock(2s)
-    expect stage_of(root, id) == "healthy"  // The job hasn't noticed yet.
+    expect stage_of(root, id) == "healthy"  // No check has noticed yet.
     expect is_accepted(report_run(web, "slow", 2, 0, 1))
     recovery: List<Text> = ["missed_deadline warn", "checkpoint healthy"]
     expect history_of(root, id) == recovery + recovery
@@ -1157,14 +1157,14 @@ test "a postponement that's refused moves nothing" {
   })
 }
 
-test "a late postponement counts the miss, even if it gets there before the job" {
+test "a late postponement counts the miss, even if it gets there before the deadline check" {
   with_server(() => {
     root = log_in("root")
     id = report(new_host(root, "web"), "backup", 1, 600).int_at("task_id")
     for index, (seconds, count) in [(900, 1), (60, 0), (900, 1), (900, 0)] {
       missed = deadline_of(root, id)
       move_clock(16m)
-      expect history_of(root, id).size == index  // The job hasn't noticed yet.
+      expect history_of(root, id).size == index  // No check has noticed yet.
       since = checkpoint()
       until = expect_postponed(root, "web", seconds, count)
       expect since.was_logged(
@@ -1708,7 +1708,7 @@ test "the database refuses a write that would end a watch, or begin one for a fi
 test "the database lets a deadline be put off to a day from now, unless it has passed" {
   with_server(() => {
     _ = report(new_host(log_in("root"), "web"), "backup", 5, 600)
-    kill()  // so that the job doesn't count the miss below
+    kill()  // so that no deadline check counts the miss below
 
     expect not is_saved(["update task set deadline = deadline - interval '1 second'"])
     expect not is_saved(["update task set deadline = now() + interval '86401 seconds'"])
@@ -1817,7 +1817,7 @@ test "a deadline, a checkpoint and a clear that meet count one miss and one reco
     id = report(web, "backup", 1).int_at("task_id")
     simulate(only: [], () => {
       move_clock(11s)
-      wait(each(0ms, 500ms))  // The job looks twice a second.
+      wait(each(0ms, 500ms))  // Deadlines are checked twice a second.
       (reported, cleared) = tasks.all(() => report(web, "backup", 2), () => clear(root, id))
       expect is_accepted(reported) and cleared.status() == 200
     })
@@ -1957,7 +1957,7 @@ test "whatever fails, a missed deadline counts once, and a checkpoint that's sen
     expect becomes_true(2m, () => report(web, "backup", 2, 7_200).end is :status(200))
     expect history_of(root, id) == ["missed_deadline warn", "checkpoint healthy"]
 
-    // The job is still watching.
+    // Deadlines are still being checked.
     move_clock(2h)
     expect becomes_true(2m, () => stage_of(root, id) == "warn")
   })
@@ -2107,9 +2107,9 @@ test "the log says which task is stuck" {
     expect report(web, "broken", 2).status() == 500
     expect by_checkpoint.was_logged("task 2's stage doesn't match its history")
 
-    by_job = checkpoint()
+    by_check = checkpoint()
     wait(6s)
-    expect by_job.was_logged("task 2's stage doesn't match its history")
+    expect by_check.was_logged("task 2's stage doesn't match its history")
   })
 }
 
@@ -2252,7 +2252,7 @@ test "a held task holds up only its own requests, which get 503 and can be sent 
     root = log_in("root")
     hosts = [new_host(root, "web"), new_host(root, "mail")]
 
-    // Their deadlines pass while they're held, so the jobs meet the locks too.
+    // Their deadlines pass while they're held, so the loop and the catch-up job meet the locks too.
     for id in 1..=count { _ = report(hosts[0], "held {id}", 0, 2) }
     steady = hosts.map(host => report(host, "steady", 0, 3).int_at("task_id"))
     silent = report(hosts[0], "silent", 0, 1).int_at("task_id")
@@ -2732,7 +2732,7 @@ type Action =
   | postpone(ModelId, ModelDelay)
   | crash
 
-// An action that follows an hour's jump usually gets there before the job does.
+// An action that follows an hour's jump usually gets there before the deadline check does.
 data Turn { is_hour_later: Bool, action: Action }
 type Turns = List<Turn> where it.size <= 16
 

@@ -10,7 +10,7 @@ OTHER, TROUBLED = PORTS
 
 
 def check_held_task(operator, key):
-    """Both copies' jobs wait for its row, and neither may take that for trouble."""
+    """Both copies' catch-up jobs wait for its row, and neither may take that for trouble."""
     held = checkpoint(TROUBLED, key, "held", 1, 1, 1)["task_id"]
     with holding(f"select from task where id = {held} for update"):
         expect_halted(operator, checkpoint(TROUBLED, key, "dead", 1, 3, 1)["task_id"], 30)
