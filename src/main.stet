@@ -1,10 +1,10 @@
 // A watchdog for long tasks on many hosts. Any number of copies can share the database.
 //
-// escalation.stet has the rules, ledger.stet applies them to stored tasks, and database.stet has
-// the tables. Hosts call the routes in reports.stet, and operators call those in oversight.stet,
-// hosts.stet and operators.stet. deadlines.stet finds the deadlines that have passed, and
-// postponing.stet works through a host's tasks. trouble.stet notices when tasks may not have been
-// heard, and health.stet answers the health check.
+// escalation.stet has the rules, ledger.stet applies them to stored tasks, migrations.stet has
+// the tables, and database.stet says what Postgres refuses. Hosts call the routes in reports.stet,
+// and operators call those in oversight.stet, hosts.stet and operators.stet. deadlines.stet finds
+// the deadlines that have passed, and postponing.stet works through a host's tasks. trouble.stet
+// notices when tasks may not have been heard, and health.stet answers the health check.
 
 import cores
 import settings

@@ -690,7 +690,7 @@ test "a database from before tasks could be retired opens, with none retired" {
       """,
   ]
 
-  test_db.run(main, database.Migrations.steps[..19], settings: first_admin, inserts: rows, () => {
+  test_db.run(main, database.first_steps, settings: first_admin, inserts: rows, () => {
     root = log_in("root")
     web = with_key("web", add_key(root, "web"))
     expect becomes_true(2s, () => column(web.get("/orders"), "task") == ["silent"])
@@ -990,7 +990,7 @@ const rows_from_before_runs: List<Sql> = [
 ]
 
 test "a database from before there were runs opens, with each task in run 0" {
-  steps = database.Migrations.steps[..28]
+  steps = database.first_steps + database.retiring_steps
   test_db.run(main, steps, settings: first_admin, inserts: rows_from_before_runs, () => {
     root = log_in("root")
     web = with_key("web", add_key(root, "web"))
