@@ -118,14 +118,50 @@ fn new_host(root: TestClient, name: Str) -> TestClient {
   with_key(name, add_key(root, name))
 }
 
-fn report(host: TestClient, task: Str, sequence: Int, due_in_seconds: Int = 10) -> Reply {
-  body = json.object().put("task", task).put("sequence", sequence)
-  host.post("/checkpoints", body.put("due_in_seconds", due_in_seconds).finish())
+// A field that's none isn't sent. So a test that names no run sends none, as older hosts do.
+data CheckpointBody is Json {
+  task: Text,
+  run: Int? = none,
+  sequence: Int,
+  due_in_seconds: Int? = none,
+  finished: Bool? = none,
+  next_run_in_seconds: Int? = none,
+  stage_seconds: Int? = none,
 }
 
-fn finish(host: TestClient, task: Str, sequence: Int) -> Reply {
-  body = json.object().put("task", task).put("sequence", sequence)
-  host.post("/checkpoints", body.put("finished", true).finish())
+expect json.encode(CheckpointBody { task: "a", sequence: 1 }) == `{"task":"a","sequence":1}`
+
+fn send(host: TestClient, body: CheckpointBody) -> Reply {
+  host.post("/checkpoints", json.encode(body))
+}
+
+fn report(
+  host: TestClient,
+  task: Str,
+  sequence: Int,
+  due_in_seconds: Int = 10,
+  run: Int? = none,
+  stage_seconds: Int? = none,
+) -> Reply {
+  send(host, CheckpointBody { task, run, sequence, due_in_seconds, stage_seconds })
+}
+
+fn finish(
+  host: TestClient,
+  task: Str,
+  sequence: Int,
+  run: Int? = none,
+  next_run_in_seconds: Int? = none,
+  stage_seconds: Int? = none,
+) -> Reply {
+  send(host, CheckpointBody {
+    task,
+    run,
+    sequence,
+    finished: true,
+    next_run_in_seconds,
+    stage_seconds,
+  })
 }
 
 fn is_accepted(reply: Reply) -> Bool { reply.json_at("accepted") == "true" }
@@ -704,22 +740,6 @@ test "a database from before tasks could be retired opens, with none retired" {
 
 // ## Runs
 
-fn in_run(task: Str, run: Int, sequence: Int) -> json.Writer {
-  json.object().put("task", task).put("run", run).put("sequence", sequence)
-}
-
-fn send(host: TestClient, take body: json.Writer) -> Reply {
-  host.post("/checkpoints", body.finish())
-}
-
-fn report_run(host: TestClient, task: Str, run: Int, sequence: Int, seconds: Int = 600) -> Reply {
-  send(host, in_run(task, run, sequence).put("due_in_seconds", seconds))
-}
-
-fn finish_run(host: TestClient, task: Str, run: Int, sequence: Int) -> Reply {
-  send(host, in_run(task, run, sequence).put("finished", true))
-}
-
 data ShownRun is Json {
   run: Int,
   sequence: Int,
@@ -741,13 +761,13 @@ test "a restarted task counts from 1 again, and its earlier run is ignored from 
   with_server(() => {
     root = log_in("root")
     web = new_host(root, "web-1")
-    first = report_run(web, "pump", 1, 500, 3)
+    first = report(web, "pump", 500, 3, run: 1)
     id = first.int_at("task_id")
     expect becomes_true(8s, () => stage_of(root, id) == "restart")
     orders = web.get("/orders")
     expect column(orders, "run") == ["1"] and column(orders, "sequence") == ["500"]
 
-    restarted = report_run(web, "pump", 2, 1)
+    restarted = report(web, "pump", 1, 600, run: 2)
     expect is_accepted(restarted) and restarted.int_at("task_id") == id
     expect stage_of(root, id) == "healthy" and web.get("/orders").int_at("items.size") == 0
     expect history_of(root, id) == every_miss[..2] + ["checkpoint healthy"]
@@ -757,17 +777,17 @@ test "a restarted task counts from 1 again, and its earlier run is ignored from 
     expect history.int_at("items.2.sequence") == 1
 
     for ignored in [
-      report_run(web, "pump", 1, 501),
-      finish_run(web, "pump", 1, 502),
+      report(web, "pump", 501, 600, run: 1),
+      finish(web, "pump", 502, run: 1),
       report(web, "pump", 900),
-      report_run(web, "pump", 2, 1),
+      report(web, "pump", 1, 600, run: 2),
     ] {
       expect not is_accepted(ignored) and ignored.int_at("run") == 2
       expect ignored.int_at("sequence") == 1
       expect ignored.json_at("deadline") == restarted.json_at("deadline")
     }
 
-    expect is_accepted(report_run(web, "pump", 2, 2))
+    expect is_accepted(report(web, "pump", 2, 600, run: 2))
     shown = root.get("/tasks/{id}")
     expect shown.int_at("run") == 2 and shown.int_at("sequence") == 2
 
@@ -786,7 +806,7 @@ test "a restarted task counts from 1 again, and its earlier run is ignored from 
       and listed.json_at("items.0.ended_at") == "null"
 
     retired_at = time_at(retire(root, id), "retired_at")
-    successor = report_run(web, "pump", 1, 1)
+    successor = report(web, "pump", 1, 600, run: 1)
     expect runs_of(root, id)
       == [ShownRun { ..going, ending: "retired", ended_at: retired_at }, replaced]
     expect runs_of(root, successor.int_at("task_id"))
@@ -798,11 +818,11 @@ test "a task that reports after every restart is never isolated" {
   with_server(() => {
     root = log_in("root")
     web = new_host(root, "web")
-    id = report_run(web, "pump", 0, 1, 2).int_at("task_id")
+    id = report(web, "pump", 1, 2, run: 0).int_at("task_id")
     var expected = List<Text>()
     for run in 1..=6 {
       expect becomes_true(6s, () => stage_of(root, id) == "restart")
-      expect is_accepted(report_run(web, "pump", run, 1, 2))
+      expect is_accepted(report(web, "pump", 1, 2, run: run))
       expected += every_miss[..2] + ["checkpoint healthy"]
     }
 
@@ -813,8 +833,8 @@ test "a task that reports after every restart is never isolated" {
 test "a new run gets its deadline, even at the sequence number that the last run ended on" {
   with_server(() => {
     web = new_host(log_in("root"), "web")
-    _ = report_run(web, "pump", 1, 1, 60)
-    again = report_run(web, "pump", 2, 1, 600)
+    _ = report(web, "pump", 1, 60, run: 1)
+    again = report(web, "pump", 1, 600, run: 2)
     expect is_accepted(again) and again.is_time_near("deadline", 600s)
   })
 }
@@ -823,10 +843,11 @@ test "retiring frees a name from a huge run number" {
   with_server(() => {
     root = log_in("root")
     web = new_host(root, "web")
-    huge = report_run(web, "pump", Int.max_value(), 0)
-    expect huge.int_at("run") == Int.max_value() and not is_accepted(report_run(web, "pump", 1, 1))
+    huge = report(web, "pump", 0, 600, run: Int.max_value())
+    expect huge.int_at("run") == Int.max_value()
+      and not is_accepted(report(web, "pump", 1, 600, run: 1))
     expect retire(root, huge.int_at("task_id")).int_at("run") == Int.max_value()
-    again = report_run(web, "pump", 1, 1)
+    again = report(web, "pump", 1, 600, run: 1)
     expect is_accepted(again) and again.int_at("task_id") != huge.int_at("task_id")
   })
 }
@@ -837,11 +858,11 @@ test "a next run that never starts is escalated and cleared like any other deadl
   with_server(() => {
     root = log_in("root")
     web = new_host(root, "web")
-    expect not is_finished(report_run(web, "nightly", 10, 1))
-    done = send(web, in_run("nightly", 10, 2).put("finished", true).put("next_run_in_seconds", 6))
+    expect not is_finished(report(web, "nightly", 1, 600, run: 10))
+    done = finish(web, "nightly", 2, run: 10, next_run_in_seconds: 6)
     id = done.int_at("task_id")
     expect is_finished(done) and done.is_time_near("deadline", 6s)
-    expect is_finished(report_run(web, "nightly", 10, 1))  // It's ignored.
+    expect is_finished(report(web, "nightly", 1, 600, run: 10))  // It's ignored.
 
     expect becomes_true(8s, () => stage_of(root, id) == "warn")
     warned = root.get("/tasks/{id}")
@@ -852,7 +873,7 @@ test "a next run that never starts is escalated and cleared like any other deadl
     keyed = root.with_header("idempotency-key", "once")
     cleared = clear(keyed, id)
     expect is_finished(cleared) and clear(keyed, id).body == cleared.body
-    expect not is_finished(report_run(web, "nightly", 11, 1))
+    expect not is_finished(report(web, "nightly", 1, 600, run: 11))
     expect history_of(root, id) == ["missed_deadline warn", "clear healthy"]
   })
 }
@@ -861,10 +882,9 @@ test "a nightly job that never starts is halted within seconds, and a clear give
   with_server(() => {
     root = log_in("root")
     web = new_host(root, "web-2")
-    first = report_run(web, "nightly", 10, 1)
+    first = report(web, "nightly", 1, 600, run: 10)
     id = first.int_at("task_id")
-    body = in_run("nightly", 10, 40).put("finished", true).put("next_run_in_seconds", 6)
-    done = send(web, body.put("stage_seconds", 2))
+    done = finish(web, "nightly", 40, run: 10, next_run_in_seconds: 6, stage_seconds: 2)
     expect done.text_at("stage") == "healthy" and is_finished(done)
     expect done.is_time_near("deadline", 6s)
     tenth = ShownRun {
@@ -894,7 +914,7 @@ test "a nightly job that never starts is halted within seconds, and a clear give
     expect time_at(cleared, "deadline")
       == time_at(root.get("/tasks/{id}/history"), "items.4.at") + 6s
 
-    last = finish_run(web, "nightly", 11, 0)
+    last = finish(web, "nightly", 0, run: 11)
     expect is_accepted(last) and last.json_at("deadline") == "null"
     wait(10s)
     expect stage_of(root, id) == "healthy"
@@ -911,16 +931,15 @@ test "a checkpoint that leaves out a stage's length ends it, and a late new run 
   with_server(() => {
     root = log_in("root")
     web = new_host(root, "web-1")
-    body = in_run("slow", 1, 1).put("due_in_seconds", 1).put("stage_seconds", 600)
-    id = send(web, body).int_at("task_id")
+    id = report(web, "slow", 1, 1, run: 1, stage_seconds: 600).int_at("task_id")
     expect becomes_true(3s, () => stage_of(root, id) == "warn")
     warned_at = time_at(root.get("/tasks/{id}/history"), "items.0.at")
     expect time_at(root.get("/tasks/{id}"), "deadline") == warned_at + 600s
 
-    expect is_accepted(report_run(web, "slow", 1, 2, 1))
+    expect is_accepted(report(web, "slow", 2, 1, run: 1))
     move_clock(2s)
     expect stage_of(root, id) == "healthy"  // No check has noticed yet.
-    expect is_accepted(report_run(web, "slow", 2, 0, 1))
+    expect is_accepted(report(web, "slow", 0, 1, run: 2))
     recovery: List<Text> = ["missed_deadline warn", "checkpoint healthy"]
     expect history_of(root, id) == recovery + recovery
     expect column(root.get("/tasks/{id}/history"), "run") == ["1", "1", "1", "2"]
@@ -933,15 +952,15 @@ test "a run that reports after its finish is going again, unless that's another 
   with_server(() => {
     root = log_in("root")
     web = new_host(root, "web")
-    id = finish_run(web, "nightly", 1, 1).int_at("task_id")
+    id = finish(web, "nightly", 1, run: 1).int_at("task_id")
     going = ShownRun { run: 1, sequence: 3, started_at: runs_of(root, id)[0].started_at }
     wait(5s)
-    again = send(web, in_run("nightly", 1, 2).put("finished", true).put("next_run_in_seconds", 600))
+    again = finish(web, "nightly", 2, run: 1, next_run_in_seconds: 600)
     expect runs_of(root, id)
       == [ShownRun { ..going, sequence: 2, ending: "finished", ended_at: accepted_at(again) }]
 
-    expect not is_finished(report_run(web, "nightly", 1, 3)) and runs_of(root, id) == [going]
-    next = report_run(web, "nightly", 2, 1)
+    expect not is_finished(report(web, "nightly", 3, 600, run: 1)) and runs_of(root, id) == [going]
+    next = report(web, "nightly", 1, 600, run: 2)
     expect runs_of(root, id)[1]
       == ShownRun { ..going, ending: "replaced", ended_at: accepted_at(next) }
   })
@@ -953,13 +972,13 @@ test "the pages of a task's runs have each of its own once, even if another begi
     web = new_host(root, "web")
     most = Int.max_value()
     for run in [0, 9, 10, most - 1] {
-      _ = (report_run(web, "pump", run, 1), report_run(web, "other", run / 2, 1))
+      _ = (report(web, "pump", 1, 600, run: run), report(web, "other", 1, 600, run: run / 2))
     }
 
     newest = root.get("/tasks/1/runs?limit=1")
     expect column(newest, "run") == ["{most - 1}"]
 
-    _ = report_run(web, "pump", most, 1)
+    _ = report(web, "pump", 1, 600, run: most)
     middle = root.get("/tasks/1/runs?limit=2&after={newest.text_at("next")}")
     oldest = root.get("/tasks/1/runs?limit=2&after={middle.text_at("next")}")
     expect column(middle, "run") == ["10", "9"] and column(oldest, "run") == ["0"]
@@ -1008,7 +1027,7 @@ test "a database from before there were runs opens, with each task in run 0" {
       == [ShownRun { ..going, sequence: 3, ending: "retired", ended_at: retired_at }]
 
     expect not is_accepted(report(web, "warned", 7)) and is_accepted(report(web, "warned", 8))
-    expect is_accepted(report_run(web, "finished", 1, 1))
+    expect is_accepted(report(web, "finished", 1, 600, run: 1))
     expect runs_of(root, 1) == [ShownRun { ..going, sequence: 8 }]
       and runs_of(root, 2)[1] == finished
   })
@@ -1036,7 +1055,7 @@ test "postponing moves a host's earlier deadlines, and leaves every other as it 
   with_server(() => {
     root = log_in("root")
     (db_1, web_2) = (new_host(root, "db-1"), new_host(root, "web-2"))
-    etl = report_run(db_1, "etl", 1, 1, 3).int_at("task_id")
+    etl = report(db_1, "etl", 1, 3, run: 1).int_at("task_id")
     archive = report(db_1, "archive", 1, 9_000)
     finished = finish(db_1, "report", 1).int_at("task_id")
     mirror = report(web_2, "mirror", 1, 3).int_at("task_id")
@@ -1051,7 +1070,7 @@ test "postponing moves a host's earlier deadlines, and leaves every other as it 
     _ = expect_postponed(root, "db-1", 60, count: 0)
     expect deadline_of(root, etl) == until
     later = expect_postponed(root, "db-1", 1_200, count: 1)
-    ignored = report_run(db_1, "etl", 1, 1, 3)
+    ignored = report(db_1, "etl", 1, 3, run: 1)
     expect not is_accepted(ignored) and time_at(ignored, "deadline") == later
     expect time_at(clear(root, etl), "deadline") == later
   })
@@ -1061,9 +1080,9 @@ test "a postponed task keeps its order, and a checkpoint or a clear sets its dea
   with_server(() => {
     root = log_in("root")
     db_1 = new_host(root, "db-1")
-    etl = report_run(db_1, "etl", 1, 1, 3).int_at("task_id")
+    etl = report(db_1, "etl", 1, 3, run: 1).int_at("task_id")
     _ = expect_postponed(root, "db-1", 1_200, count: 1)
-    back = send(db_1, in_run("etl", 1, 2).put("due_in_seconds", 2).put("stage_seconds", 600))
+    back = report(db_1, "etl", 2, 2, run: 1, stage_seconds: 600)
     expect is_accepted(back) and back.is_time_near("deadline", 2s)
 
     expect becomes_true(4s, () => stage_of(root, etl) == "warn")
@@ -1084,8 +1103,9 @@ test "a postponed task keeps its order, and a checkpoint or a clear sets its dea
 test "a next run that's postponed is missed at the new time, and its stages are as long as ever" {
   with_server(() => {
     root = log_in("root")
-    body = in_run("dump", 0, 1).put("finished", true).put("next_run_in_seconds", 3)
-    dump = send(new_host(root, "db-1"), body.put("stage_seconds", 1)).int_at("task_id")
+    db_1 = new_host(root, "db-1")
+    dump =
+      finish(db_1, "dump", 1, run: 0, next_run_in_seconds: 3, stage_seconds: 1).int_at("task_id")
     runs = runs_of(root, dump)
     until = expect_postponed(root, "db-1", 5, count: 1)
     expect is_finished(root.get("/tasks/{dump}")) and runs_of(root, dump) == runs
@@ -1124,9 +1144,7 @@ test "a postponement that's sent again counts from the new time, even under its 
   with_server(() => {
     root = log_in("root")
     lab = new_host(root, "lab-2")
-    for name in ["c", "a", "b"] {
-      _ = send(lab, in_run(name, 0, 1).put("due_in_seconds", 1).put("stage_seconds", 600))
-    }
+    for name in ["c", "a", "b"] { _ = report(lab, name, 1, 1, run: 0, stage_seconds: 600) }
 
     expect becomes_true(3s, () => count_tasks_at("warn") == 3)
     keyed = root.with_header("idempotency-key", "p")
@@ -1233,9 +1251,7 @@ test "a host is told each stage of its own task, until that recovers" {
 test "the pages of a host's orders list its tasks in the order that they first reported" {
   with_server(() => {
     lab = new_host(log_in("root"), "lab-2")
-    for name in ["c", "a", "b"] {
-      _ = send(lab, in_run(name, 0, 1).put("due_in_seconds", 1).put("stage_seconds", 600))
-    }
+    for name in ["c", "a", "b"] { _ = report(lab, name, 1, 1, run: 0, stage_seconds: 600) }
 
     expect becomes_true(3s, () => count_tasks_at("warn") == 3)
     first = lab.get("/orders?limit=2")
@@ -1249,8 +1265,7 @@ test "an order's since outlasts a postponement, an ignored checkpoint and a rest
   with_server(() => {
     root = log_in("root")
     edge = new_host(root, "edge-2")
-    feed = in_run("feed", 0, 1).put("due_in_seconds", 1).put("stage_seconds", 600)
-    id = send(edge, feed).int_at("task_id")
+    id = report(edge, "feed", 1, 1, run: 0, stage_seconds: 600).int_at("task_id")
     expect becomes_true(3s, () => stage_of(root, id) == "warn")
     orders = edge.get("/orders")
     expect column(orders, "change_number") == ["1"]
@@ -1580,10 +1595,11 @@ fn set_up_host(name: Str) -> Customer {
   root = log_in("root")
   host = new_host(root, name)
   spare = add_key(root, name)
-  running = in_run("import of {name}", 0, 0).put("finished", false)
-  expect is_accepted(host.post("/checkpoints", running.put("due_in_seconds", 600).finish()))
-  done = in_run("import of {name}", 0, 1).put("finished", true).put("stage_seconds", 600)
-  expect is_accepted(send(host, done.put("next_run_in_seconds", 31_622_400)))
+  task = "import of {name}"
+  running = CheckpointBody { task, run: 0, sequence: 0, due_in_seconds: 600, finished: false }
+  expect is_accepted(send(host, running))
+  done = finish(host, task, 1, run: 0, next_run_in_seconds: 31_622_400, stage_seconds: 600)
+  expect is_accepted(done)
   _ = add_operator(root, name)
   expect change_password(log_in(name), password_of(name), "a better one").status() == 200
   id = report(host, "backup of {name}", 1, 7_200).int_at("task_id")
@@ -1754,7 +1770,7 @@ test "the database refuses a retired task that has a deadline, and any change to
 
 test "the database refuses a lower run, and a lower sequence number within a run" {
   with_server(() => {
-    _ = report_run(new_host(log_in("root"), "web"), "backup", 2, 5)
+    _ = report(new_host(log_in("root"), "web"), "backup", 5, 600, run: 2)
     expect not is_saved(["update task set run = 1, sequence = 6"])
     expect not is_saved(["update task set sequence = 4"])
     expect is_saved(["update task set run = 3, sequence = 4"])
@@ -1764,7 +1780,7 @@ test "the database refuses a lower run, and a lower sequence number within a run
 test "the database refuses any change to the record of an earlier run" {
   with_server(() => {
     web = new_host(log_in("root"), "web")
-    _ = (report_run(web, "backup", 1, 9), report_run(web, "backup", 2, 5))
+    _ = (report(web, "backup", 9, 600, run: 1), report(web, "backup", 5, 600, run: 2))
     expect test_db.rows("select run from past_run").size == 1
     expect not is_saved(["update past_run set sequence = 10"])
     expect not is_saved(["delete from past_run"])
@@ -1794,10 +1810,10 @@ test "runs that arrive together are each on record just as far as they were acce
   with_server(() => {
     root = log_in("root")
     web = new_host(root, "web")
-    first = report_run(web, "backup", 1, 1)
+    first = report(web, "backup", 1, 600, run: 1)
     sent = [(1, 2), (3, 1), (2, 7), (3, 1)]
     replies = simulate(only: [], () => {
-      tasks.map_index(4, i => report_run(web, "backup", sent[i].0, sent[i].1))
+      tasks.map_index(4, i => report(web, "backup", sent[i].1, 600, run: sent[i].0))
     })
 
     expect is_accepted(replies[1]) != is_accepted(replies[3])
@@ -1968,10 +1984,10 @@ test "whatever fails, a new run that's sent again begins once, and the last is o
   with_server(() => {
     root = log_in("root")
     web = new_host(root, "web")
-    id = report_run(web, "backup", 1, 500, 7_200).int_at("task_id")
-    first = simulate(() => report_run(web, "backup", 2, 1, 7_200))
+    id = report(web, "backup", 500, 7_200, run: 1).int_at("task_id")
+    first = simulate(() => report(web, "backup", 1, 7_200, run: 2))
 
-    expect becomes_true(2m, () => report_run(web, "backup", 2, 1, 7_200).end is :status(200))
+    expect becomes_true(2m, () => report(web, "backup", 1, 7_200, run: 2).end is :status(200))
     runs = runs_of(root, id)
     expect runs.map(it => (it.run, it.sequence)) == [(2, 1), (1, 500)]
     expect runs[1].ended_at == runs[0].started_at
@@ -2087,7 +2103,7 @@ test "a task whose check the database refuses doesn't make the others' stages la
     web = new_host(root, "web")
     expect is_saved(["alter table task add check (name <> 'refused' or stage = 'healthy')"])
     _ = report(web, "refused", 1, 1)
-    id = report_and_die(web, "dead")
+    id = report(web, "dead", 1, 3, stage_seconds: 1).int_at("task_id")
     wait(10s)
     history = root.get("/tasks/{id}/history")
     for i in 0..4 {
@@ -2390,8 +2406,7 @@ test "a big host's urgent task is postponed in time, though it's held for a mome
     root = log_in("root")
     big = new_host(root, "big-1")
     add_tasks("big-1", "later", 3_000, due_in: 1h)
-    id = send(big, in_run("urgent", 0, 1).put("due_in_seconds", 2).put("stage_seconds", 2))
-      .int_at("task_id")
+    id = report(big, "urgent", 1, 2, run: 0, stage_seconds: 2).int_at("task_id")
     reply = postpone_while_urgent_are_held(root, "big-1", 500ms)
     expect history_of(root, id) == [] and deadline_of(root, id) == time_at(reply, "until")
     expect reply.int_at("postponed") == 3_001
@@ -2436,8 +2451,7 @@ fn keep_reporting(host: TestClient, task: Str, rhythm: Rhythm, time: Duration) {
   ends = checkpoint().since + time.ms()
   var answered = 0
   while checkpoint().since < ends {
-    body = in_run(task, 0, answered / rhythm.copies).put("due_in_seconds", 3)
-    if send(host, body.put("stage_seconds", 1)).status() >= 500 {
+    if report(host, task, answered / rhythm.copies, 3, run: 0, stage_seconds: 1).status() >= 500 {
       wait(200ms)
     } else {
       answered += 1
@@ -2471,10 +2485,6 @@ fn count_live_past_warn() -> Int {
     """).size
 }
 
-fn report_and_die(host: TestClient, task: Str) -> Int {
-  send(host, in_run(task, 0, 1).put("due_in_seconds", 3).put("stage_seconds", 1)).int_at("task_id")
-}
-
 fn interrupt(response: scenarios.PeerResponse, time: Duration) {
   set_peer("sql", response, optional: true)
   wait(time)
@@ -2488,7 +2498,7 @@ test "a failover gets no live task past warn, and a dead one is still halted" {
     root = log_in("root")
     (first, second) = (new_host(root, "edge-1"), new_host(root, "edge-2"))
     with_live_tasks(first, List.filled(20, Rhythm.steady), 80s, () => {
-      dead = report_and_die(second, "dead")
+      dead = report(second, "dead", 1, 3, stage_seconds: 1).int_at("task_id")
       silence_connections("sql")
       interrupt(response, 15s)
       wait(1m)
@@ -2506,7 +2516,7 @@ test "no outage gets a live task past warn, or delays a dead one for more than a
     root = log_in("root")
     web = new_host(root, "web")
     with_live_tasks(web, mixed_rhythms, time + 1m, () => {
-      dead = report_and_die(web, "dead")
+      dead = report(web, "dead", 1, 3, stage_seconds: 1).int_at("task_id")
       if response is not :down { silence_connections("sql") }
       interrupt(response, time)
       wait(1m)
@@ -2521,7 +2531,7 @@ test "no outage gets a live task past warn, or delays a dead one for more than a
 test "a copy that starts during an outage pauses its checks too, and logs that" {
   with_server(() => {
     root = log_in("root")
-    dead = report_and_die(new_host(root, "web"), "dead")
+    dead = report(new_host(root, "web"), "dead", 1, 3, stage_seconds: 1).int_at("task_id")
     kill()
     since = checkpoint()
     _ = tasks.all(() => interrupt(:down, 5s), () => start([]))
@@ -2536,8 +2546,10 @@ test "while the checks are paused, a late request counts one miss, unless it's i
   with_server(() => {
     root = log_in("root")
     (web, mail) = (new_host(root, "web"), new_host(root, "mail"))
-    ids = ["reported", "cleared", "retired", "repeated"].map(name => report_and_die(web, name))
-    postponed = report_and_die(mail, "postponed")
+    ids = ["reported", "cleared", "retired", "repeated"].map(
+      name => report(web, name, 1, 3, stage_seconds: 1).int_at("task_id")
+    )
+    postponed = report(mail, "postponed", 1, 3, stage_seconds: 1).int_at("task_id")
     interrupt(:down, 5s)
     wait(10s)
 
@@ -2581,7 +2593,7 @@ fn expect_no_harm_from(lock: Sql, rhythms: [Rhythm] = mixed_rhythms) {
   root = log_in("root")
   (web, mail) = (new_host(root, "web"), new_host(root, "mail"))
   with_live_tasks(web, rhythms[..6], 16s, () => {
-    _ = report_and_die(mail, "dead")
+    _ = report(mail, "dead", 1, 3, stage_seconds: 1)
     while_holding(lock, () => wait(8s))
   })
 
@@ -2793,13 +2805,18 @@ fn ModelTask.accept(edit self, run: Int, sequence: Int, sent: ModelReport, now: 
   if sent.due == :finished { @deadline = none }
 }
 
-fn ModelReport.body(self, task: Str, run: Int, sequence: Int) -> json.Writer {
-  var body =
-    json.object().put("task", task).put("sequence", sequence).put("finished", @due.is_finish)
-  if run > 0 { body = body.put("run", run) }
+fn ModelReport.body(self, task: Str, run: Int, sequence: Int) -> CheckpointBody {
+  var body = CheckpointBody { task, sequence, finished: @due.is_finish }
+  if run > 0 { body.run = run }
   allowed = @due.allowed else return body
-  if @stages.lasts is some(lasts) { body = body.put("stage_seconds", lasts * 1_800) }
-  body.put(if @due.is_finish { "next_run_in_seconds" } else { "due_in_seconds" }, allowed * 1_800)
+  body.stage_seconds = @stages.lasts.map(lasts => lasts * 1_800)
+  if @due.is_finish {
+    body.next_run_in_seconds = allowed * 1_800
+  } else {
+    body.due_in_seconds = allowed * 1_800
+  }
+
+  body
 }
 
 fn half_hours(start: Moment, at: Moment?) -> Int? { at.map(it => (it - start).seconds() / 1_800) }
