@@ -166,13 +166,15 @@ fn finish(
 
 fn is_accepted(reply: Reply) -> Bool { reply.json_at("accepted") == "true" }
 
+fn scene_time() -> Moment { Moment.from_ms(checkpoint().at) }
+
 fn time_at(reply: Reply, path: Str) -> Moment { json.decode<Moment>(reply.json_at(path)) }
 
 test "a checkpoint names the next deadline, and an older or repeated one is ignored" {
   with_server(() => {
     root = log_in("root")
     web = new_host(root, "web")
-    sent_at = Moment.from_ms(checkpoint().at)
+    sent_at = scene_time()
     first = report(web, "backup", 5, 60)
     expect is_accepted(first) and first.text_at("stage") == "healthy"
     expect 60s <= time_at(first, "deadline") - sent_at < 61s
@@ -1133,8 +1135,7 @@ test "any operator's postponement is logged, outlasts a restart, and doesn't cov
     until = expect_postponed(log_in("ann"), "db-1", 86_400, count: 1)
     expect since.was_logged("postponing a host operator=\"ann\" host=\"db-1\" until={until}")
 
-    kill()
-    start([])
+    restart()
     expect deadline_of(root, archive) == until
     expect report(db_1, "vacuum", 1, 600).is_time_near("deadline", 600s)
   })
@@ -1203,13 +1204,8 @@ test "a host with many tasks is postponed in full, most urgent first, however lo
   with_server(() => {
     root = log_in("root")
     _ = add_host(root, "web")
-    expect is_saved([
-      """
-        insert into task (host, name, sequence, interval_seconds, deadline)
-        select 'web', 'task ' || n, 1, 600, now() + case when n = 450 then 15 else 600 end * interval '1 second'
-        from generate_series(1, 450) n
-        """,
-    ])
+    add_tasks("web", "later", 449, due: scene_time() + 600s)
+    add_tasks("web", "urgent", 1, due: scene_time() + 15s)
 
     set_peer("sql", :slow(200ms))
     started = checkpoint().since
@@ -1275,8 +1271,7 @@ test "an order's since outlasts a postponement, an ignored checkpoint and a rest
     expect edge.get("/orders").body == orders.body
     expect not is_accepted(report(edge, "feed", 1))
     expect edge.get("/orders").body == orders.body
-    kill()
-    start([])
+    restart()
     expect edge.get("/orders").body == orders.body
   })
 }
@@ -1383,7 +1378,7 @@ test "the pages of a disabled admin's keys have each key once, even if each is r
       "/hosts/{host}/keys/{add_key(root, host).text_at("id")}"
     })
 
-    restart_to_disable("root", admin: "second")
+    restart(admin: "second", disable: "root")
     second = log_in("second")
 
     var found = List<Text>(), after = ""
@@ -1404,14 +1399,21 @@ test "the pages of a disabled admin's keys have each key once, even if each is r
   })
 }
 
-fn restart_with_admin(name: Str, password: Str) {
+// Kills the server, and starts it with these as ADMIN_NAME, ADMIN_PASSWORD and DISABLE_ADMIN. If
+// `disable` is left out, that setting stays as it was.
+fn restart(admin: Str = "root", password: Str? = none, disable: Str? = none) {
+  var given: List<Text> = [
+    "ADMIN_NAME={admin}",
+    "ADMIN_PASSWORD={password else password_of(admin)}",
+  ]
+  if disable is some(name) { given.push("DISABLE_ADMIN={name}") }
   kill()
-  start(["ADMIN_NAME={name}", "ADMIN_PASSWORD={password}"])
+  start(given)
 }
 
 test "an admin can't disable another, or themselves" {
   with_server(() => {
-    restart_with_admin("boss", password_of("boss"))
+    restart(admin: "boss")
     ids = ["root", "boss"].map(name => try_login(name, password_of(name)).text_at("id"))
     admins = [log_in("root"), log_in("boss")]
     for admin in admins {
@@ -1430,17 +1432,12 @@ test "only a new name in the settings makes an admin" {
     expect log_in("root").post("/operators", body.finish()).int_at("role") == 0
 
     for name in ["ann", "root"] {
-      restart_with_admin(name, "a later password")
+      restart(admin: name, password: "a later password")
       expect try_login(name, "a later password").status() == 401
     }
 
     expect add_operator(log_in("ann"), "bo").status() == 403
   })
-}
-
-fn restart_to_disable(name: Str, admin: Str = "root") {
-  kill()
-  start(["ADMIN_NAME={admin}", "ADMIN_PASSWORD={password_of(admin)}", "DISABLE_ADMIN={name}"])
 }
 
 test "the admin whom the settings name is shut out for good, and their keys go on working" {
@@ -1449,7 +1446,7 @@ test "the admin whom the settings name is shut out for good, and their keys go o
     web = new_host(root, "web")
     retired = retire(root, report(web, "backup", 1).int_at("task_id"))
 
-    restart_to_disable("root", admin: "second")
+    restart(admin: "second", disable: "root")
     expect root.get("/tasks").status() == 401
     expect try_login("root", password_of("root")).status() == 403
     second = log_in("second")
@@ -1459,7 +1456,7 @@ test "the admin whom the settings name is shut out for good, and their keys go o
     // Neither naming them again nor leaving the setting empty changes anything.
     for name in ["root", "", "nobody"] {
       since = checkpoint()
-      restart_to_disable(name)
+      restart(disable: name)
       expect since.was_logged("DISABLE_ADMIN doesn't name an admin") == (name == "nobody")
       expect root.get("/tasks").status() == 401
       expect try_login("root", password_of("root")).status() == 403
@@ -1471,9 +1468,9 @@ test "the admin whom the settings name is shut out for good, and their keys go o
 
 test "the only admin can be disabled, and so can one who's added at the same start" {
   with_server(() => {
-    restart_to_disable(each("root", "ROOT"))
+    restart(disable: each("root", "ROOT"))
     expect try_login("root", password_of("root")).status() == 403
-    restart_to_disable("second", admin: "second")
+    restart(admin: "second", disable: "second")
     expect try_login("second", password_of("second")).status() == 403
   })
 }
@@ -1485,7 +1482,7 @@ test "a name that isn't an admin's gets a warning, and disables nobody" {
     ann = log_in("ann")
     for name in ["ann", "root,ann", "roo%", "a\nb", "é".repeat(5_000)] {
       since = checkpoint()
-      restart_to_disable(name)
+      restart(disable: name)
       expect since.was_logged("DISABLE_ADMIN doesn't name an admin")
       for operator in [root, ann] {
         expect column(operator.get("/operators"), "disabled") == ["false", "false"]
@@ -1499,7 +1496,7 @@ test "whatever fails as it starts, the server never serves the admin whom it's t
   with_server(() => {
     root = log_in("root")
     simulate(() => {
-      restart_to_disable("root", admin: "second")
+      restart(admin: "second", disable: "root")
       expect root.get("/tasks").end is not :status(200)
     })
 
@@ -1802,7 +1799,7 @@ test "checkpoints that arrive together make one task, which keeps the newest" {
     expect is_accepted(replies[1]) != is_accepted(replies[3])
     listed = root.get("/tasks")
     expect listed.int_at("items.size") == 1 and listed.int_at("items.0.sequence") == 3
-    expect time_at(listed, "items.0.deadline") - Moment.from_ms(checkpoint().at) > 200s
+    expect time_at(listed, "items.0.deadline") - scene_time() > 200s
   })
 }
 
@@ -2073,11 +2070,8 @@ test "the other tasks are still watched while some tasks' checks keep failing" {
     web = new_host(root, "web")
 
     // These have a stage that their history doesn't lead to, and the oldest deadlines.
-    force("""
-      insert into task (host, name, stage, sequence, interval_seconds, deadline)
-      select 'web', 'broken ' || n, 'warn', 1, 600, now() - interval '1 hour'
-      from generate_series(1, {broken}::int) n
-      """)
+    add_tasks("web", "broken", broken, due: scene_time() + 1h)
+    force("update task set stage = 'warn', deadline = now() - interval '1 hour'")
     since = checkpoint()
     id = report(web, "backup", 1, 3).int_at("task_id")
     for stage in ["warn", "restart", "isolate", "halt"] {
@@ -2155,13 +2149,7 @@ test "a stuck task fails a postponement, but the host's other tasks are postpone
 
 // Adds 600 silent tasks, whose deadlines are `gap` apart from `first` on.
 fn add_backlog(host: Str, first: Moment, gap: Duration, interval_seconds: Int) {
-  expect is_saved([
-    """
-      insert into task (host, name, sequence, interval_seconds, deadline)
-      select {host}, 'silent ' || n, 1, {interval_seconds}, {first}::timestamptz + n * {gap}::interval
-      from generate_series(1, 600) n
-      """,
-  ])
+  add_tasks(host, "silent", 600, due: first, gap: gap, interval_seconds: interval_seconds)
 
   // Otherwise a check would take none of the test's time.
   set_peer("sql", :slow(20ms))
@@ -2374,11 +2362,21 @@ test "a held task only fails a postponement that has to change it" {
   })
 }
 
-fn add_tasks(host: Str, prefix: Str, count: Int, due_in: Duration) {
+// Adds healthy tasks named "PREFIX 1" and so on. The nth is due at `due` plus n times `gap`.
+fn add_tasks(
+  host: Str,
+  prefix: Str,
+  count: Int,
+  due: Moment,
+  gap: Duration = 0s,
+  interval_seconds: Int = 600,
+  stage_seconds: Int? = none,
+) {
   expect is_saved([
     """
       insert into task (host, name, sequence, interval_seconds, stage_seconds, deadline)
-      select {host}, {prefix}::text || ' ' || n, 1, 600, 2, now() + {due_in}::interval
+      select {host}, {prefix}::text || ' ' || n, 1, {interval_seconds}, {stage_seconds}::int8,
+        {due}::timestamptz + n * {gap}::interval
       from generate_series(1, {count}::int) n
       """,
   ])
@@ -2405,7 +2403,7 @@ test "a big host's urgent task is postponed in time, though it's held for a mome
   with_server(() => {
     root = log_in("root")
     big = new_host(root, "big-1")
-    add_tasks("big-1", "later", 3_000, due_in: 1h)
+    add_tasks("big-1", "later", 3_000, due: scene_time() + 1h, stage_seconds: 2)
     id = report(big, "urgent", 1, 2, run: 0, stage_seconds: 2).int_at("task_id")
     reply = postpone_while_urgent_are_held(root, "big-1", 500ms)
     expect history_of(root, id) == [] and deadline_of(root, id) == time_at(reply, "until")
@@ -2421,9 +2419,9 @@ test "tasks that come free are postponed before later ones, however many others 
   with_server(() => {
     root = log_in("root")
     _ = add_host(root, "web")
-    add_tasks("web", "later", 2_000, due_in: 1h)
-    add_tasks("web", "held", held, due_in: moment + 3s)
-    add_tasks("web", "urgent", urgent, due_in: moment + 3s)
+    add_tasks("web", "later", 2_000, due: scene_time() + 1h, stage_seconds: 2)
+    add_tasks("web", "held", held, due: scene_time() + moment + 3s, stage_seconds: 2)
+    add_tasks("web", "urgent", urgent, due: scene_time() + moment + 3s, stage_seconds: 2)
     while_holding(holding(:locked), () => {
       reply = postpone_while_urgent_are_held(root, "web", moment)
       expect reply.status() == if held == 0 { 200 } else { 500 }
@@ -2850,7 +2848,7 @@ fn compare_with_model(turns: [Turn]) {
   with_server(() => {
     root = log_in("root")
     hosts = [new_host(root, "web"), new_host(root, "mail")]
-    started = Moment.from_ms(checkpoint().at)
+    started = scene_time()
     var now = 0
     var model = ModelId.all.map(it => {
       id = report(hosts[it.host], it.task, 1, 1_800).int_at("task_id")
@@ -2917,10 +2915,7 @@ fn compare_with_model(turns: [Turn]) {
           expect reply.int_at("postponed") == count
           expect half_hours(started, time_at(reply, "until")) == until
         }
-        :crash => {
-          kill()
-          start([])
-        }
+        :crash => { restart() }
       }
 
       wait(1s)
