@@ -1,5 +1,5 @@
 // These tests run the real server beside an empty database, on a simulated network and clock.
-import json { Json }
+import json
 import sql
 import tasks
 import server/access_test { Customer }
@@ -10,26 +10,23 @@ import server/scenarios {
 }
 import server/test_db
 import server/two_worlds
+import ./scenes/api {
+  CheckpointBody, ShownRun, accepted_at, add_host, add_key, add_operator, change_password, clear,
+  column, deadline_of, every_miss, expect_postponed, finish, history_of, is_accepted, is_finished,
+  log_in, new_host, password_of, postpone, report, retire, runs_of, scene_time, send, stage_of,
+  stages, time_at, try_login, with_key,
+}
+import ./scenes/postgres {
+  Hold, RowLock, add_tasks, count_tasks_at, force, holding, interrupt, is_saved, move_to,
+  while_holding,
+}
 
 with scenarios
-
-fn password_of(name: Str) -> Text { "the password of {name}" }
 
 const first_admin: [Str] = ["ADMIN_NAME=root", "ADMIN_PASSWORD=the password of root"]
 
 fn with_server(scene: fn()) {
   test_db.run(main, database.Migrations.steps, settings: first_admin, scene)
-}
-
-fn try_login(name: Str, password: Str) -> Reply {
-  anonymous().post("/login", json.object().put("name", name).put("password", password).finish())
-}
-
-fn log_in(name: Str) -> TestClient { as_user(name).with_login(try_login(name, password_of(name))) }
-
-fn change_password(operator: TestClient, from: Str, to: Str) -> Reply {
-  body = json.object().put("old_password", from).put("new_password", to)
-  operator.post("/password", body.finish())
 }
 
 test "the first admin logs in with the password from the settings" {
@@ -40,14 +37,6 @@ test "the first admin logs in with the password from the settings" {
 }
 
 // ## Hosts and their keys
-
-fn add_host(operator: TestClient, name: Str) -> Reply {
-  operator.post("/hosts", json.object().put("name", name).finish())
-}
-
-fn add_key(root: TestClient, host: Str, password: Str = "the password of root") -> Reply {
-  root.post("/hosts/{host}/keys", json.object().put("password", password).finish())
-}
 
 test "a host has one name, with one spelling" {
   with_server(() => {
@@ -108,67 +97,6 @@ test "a host's keys are listed with their labels" {
 }
 
 // ## Checkpoints
-
-fn with_key(host: Str, added: Reply) -> TestClient {
-  as_user(host).with_header("authorization", "Bearer {added.text_at("key")}")
-}
-
-fn new_host(root: TestClient, name: Str) -> TestClient {
-  _ = add_host(root, name)
-  with_key(name, add_key(root, name))
-}
-
-// A field that's none isn't sent. So a test that names no run sends none, as older hosts do.
-data CheckpointBody is Json {
-  task: Text,
-  run: Int? = none,
-  sequence: Int,
-  due_in_seconds: Int? = none,
-  finished: Bool? = none,
-  next_run_in_seconds: Int? = none,
-  stage_seconds: Int? = none,
-}
-
-expect json.encode(CheckpointBody { task: "a", sequence: 1 }) == `{"task":"a","sequence":1}`
-
-fn send(host: TestClient, body: CheckpointBody) -> Reply {
-  host.post("/checkpoints", json.encode(body))
-}
-
-fn report(
-  host: TestClient,
-  task: Str,
-  sequence: Int,
-  due_in_seconds: Int = 10,
-  run: Int? = none,
-  stage_seconds: Int? = none,
-) -> Reply {
-  send(host, CheckpointBody { task, run, sequence, due_in_seconds, stage_seconds })
-}
-
-fn finish(
-  host: TestClient,
-  task: Str,
-  sequence: Int,
-  run: Int? = none,
-  next_run_in_seconds: Int? = none,
-  stage_seconds: Int? = none,
-) -> Reply {
-  send(host, CheckpointBody {
-    task,
-    run,
-    sequence,
-    finished: true,
-    next_run_in_seconds,
-    stage_seconds,
-  })
-}
-
-fn is_accepted(reply: Reply) -> Bool { reply.json_at("accepted") == "true" }
-
-fn scene_time() -> Moment { Moment.from_ms(checkpoint().at) }
-
-fn time_at(reply: Reply, path: Str) -> Moment { json.decode<Moment>(reply.json_at(path)) }
 
 test "a checkpoint names the next deadline, and an older or repeated one is ignored" {
   with_server(() => {
@@ -347,23 +275,6 @@ test "a key works however old it is, and after its maker has changed their passw
 
 // ## Escalation
 
-fn stage_of(operator: TestClient, id: Int) -> Text { operator.get("/tasks/{id}").text_at("stage") }
-
-// Returns each entry as its cause and the stage that it led to.
-fn history_of(operator: TestClient, id: Int) -> List<Text> {
-  page = operator.get("/tasks/{id}/history")
-  List.filled_by(page.int_at("items.size"), i => {
-    "{page.text_at("items.{i}.cause")} {page.text_at("items.{i}.to_stage")}"
-  })
-}
-
-const every_miss: List<Text> = [
-  "missed_deadline warn",
-  "missed_deadline restart",
-  "missed_deadline isolate",
-  "missed_deadline halt",
-]
-
 test "a silent task moves one stage at each deadline, and stays halted" {
   with_server(() => {
     root = log_in("root")
@@ -467,11 +378,6 @@ test "a long outage costs a task one stage" {
   })
 }
 
-// Returns one field of each item in a list.
-fn column(page: Reply, field: Str) -> List<Text> {
-  List.filled_by(page.int_at("items.size"), i => page.text_at("items.{i}.{field}"))
-}
-
 test "the list narrows to each stage, with the tasks that have no deadline" {
   with_server(() => {
     root = log_in("root")
@@ -499,8 +405,6 @@ test "the list narrows to each stage, with the tasks that have no deadline" {
 }
 
 // ## Clearing
-
-fn clear(operator: TestClient, id: Int) -> Reply { operator.post("/tasks/{id}/clear", "") }
 
 test "a cleared task is healthy and watched again, and its history names the operator" {
   with_server(() => {
@@ -607,8 +511,6 @@ test "a clear that's sent again under its idempotency key doesn't undo a later e
 }
 
 // ## Retiring
-
-fn retire(operator: TestClient, id: Int) -> Reply { operator.post("/tasks/{id}/retire", "") }
 
 test "retiring frees a name from a huge sequence number, and gets rid of a halted task" {
   with_server(() => {
@@ -742,23 +644,6 @@ test "a database from before tasks could be retired opens, with none retired" {
 
 // ## Runs
 
-data ShownRun is Json {
-  run: Int,
-  sequence: Int,
-  started_at: Moment?,
-  ending: Text? = none,
-  ended_at: Moment? = none,
-}
-
-fn runs_of(operator: TestClient, id: Int) -> List<ShownRun> {
-  json.decode_strict<List<ShownRun>>(operator.get("/tasks/{id}/runs").json_at("items"))
-}
-
-// Returns when a checkpoint was accepted, given the time that it allowed.
-fn accepted_at(reply: Reply, seconds: Int = 600) -> Moment {
-  time_at(reply, "deadline") - Duration.from_seconds(seconds)
-}
-
 test "a restarted task counts from 1 again, and its earlier run is ignored from then on" {
   with_server(() => {
     root = log_in("root")
@@ -853,8 +738,6 @@ test "retiring frees a name from a huge run number" {
     expect is_accepted(again) and again.int_at("task_id") != huge.int_at("task_id")
   })
 }
-
-fn is_finished(reply: Reply) -> Bool { json.decode<Bool>(reply.json_at("finished")) }
 
 test "a next run that never starts is escalated and cleared like any other deadline" {
   with_server(() => {
@@ -1036,22 +919,6 @@ test "a database from before there were runs opens, with each task in run 0" {
 }
 
 // ## Postponing
-
-fn postpone(operator: TestClient, host: Str, seconds: Int) -> Reply {
-  operator.post("/hosts/{host}/postpone", json.object().put("seconds", seconds).finish())
-}
-
-fn deadline_of(operator: TestClient, id: Int) -> Moment? {
-  json.decode<Moment?>(operator.get("/tasks/{id}").json_at("deadline"))
-}
-
-// Checks how many tasks were postponed and for how long, and returns `until`.
-fn expect_postponed(operator: TestClient, host: Str, seconds: Int, count: Int) -> Moment {
-  reply = postpone(operator, host, seconds)
-  expect reply.int_at("postponed") == count
-  expect reply.is_time_near("until", Duration.from_seconds(seconds))
-  time_at(reply, "until")
-}
 
 test "postponing moves a host's earlier deadlines, and leaves every other as it is" {
   with_server(() => {
@@ -1299,13 +1166,6 @@ test "a warning is logged" {
 }
 
 // ## Who may do what
-
-fn add_operator(admin: TestClient, name: Str) -> Reply {
-  admin.post(
-    "/operators",
-    json.object().put("name", name).put("password", password_of(name)).finish(),
-  )
-}
 
 test "only an admin adds or disables an operator, whose clears stay in the history" {
   with_server(() => {
@@ -1637,23 +1497,6 @@ test "a host can't tell what another's task is called, or how it's doing" {
 }
 
 // ## What the database refuses
-
-// Sends the statements in one transaction, as someone in psql might.
-fn is_saved(statements: [Sql]) -> Bool {
-  with db.Pool = db.new_pool(), db.Db = test_db.of_scene() {
-    db.transaction(tx => {
-      for statement in statements { tx.execute(db.unchecked(statement)) }
-    }) catch _ {
-      return false
-    }
-  }
-
-  true
-}
-
-fn move_to(stage: Str, number: Int) -> Sql {
-  "update task set stage = {stage}, change_count = {number}"
-}
 
 fn add_miss(number: Int, from: Str, to: Str) -> Sql {
   """
@@ -2049,19 +1892,6 @@ test "deadlines are checked again once the database is back" {
 
 // ## A task that can't be checked
 
-// Changes rows with the database's rules turned off, as a bad restore might.
-fn force(statement: Sql) {
-  expect is_saved([
-    "alter table task disable trigger user",
-    statement,
-    "alter table task enable trigger user",
-  ])
-}
-
-fn count_tasks_at(stage: Str) -> Int {
-  test_db.rows("select id from task where stage = {stage}").size
-}
-
 test "the other tasks are still watched while some tasks' checks keep failing" {
   set_time_limit(2m)
   broken = each(1, 300)
@@ -2192,19 +2022,6 @@ test "a task's stages come on time, whatever the shape of another host's backlog
 
 // ## Rows that someone else holds
 
-// Leaves a transaction open for as long as `scene` runs, as someone in psql might.
-fn while_holding(statement: Sql, scene: fn()) {
-  var database = test_db.of_scene()
-  database.idle_transaction_timeout = none
-  with db.Pool = db.new_pool(), db.Db = database {
-    db.transaction_no_retry(tx => {
-      _ = tx.execute_and_count(db.unchecked(statement))
-      scene()
-      tx.rollback()
-    })
-  }
-}
-
 test "a task that reports on time is left alone while checkpoints pile up for a locked one" {
   with_server(() => {
     root = log_in("root")
@@ -2227,14 +2044,6 @@ test "a task that reports on time is left alone while checkpoints pile up for a 
 
     expect history_of(root, id).is_empty()
   })
-}
-
-type Hold = share_locked | locked | edited
-
-table holding(hold: Hold) -> Sql {
-  :share_locked => "select id from task where name like 'held %' for share"
-  :locked       => "select id from task where name like 'held %' for update"
-  :edited       => "update task set sequence = sequence where name like 'held %'"
 }
 
 type Ask = report | clear | retire
@@ -2362,26 +2171,6 @@ test "a held task only fails a postponement that has to change it" {
   })
 }
 
-// Adds healthy tasks named "PREFIX 1" and so on. The nth is due at `due` plus n times `gap`.
-fn add_tasks(
-  host: Str,
-  prefix: Str,
-  count: Int,
-  due: Moment,
-  gap: Duration = 0s,
-  interval_seconds: Int = 600,
-  stage_seconds: Int? = none,
-) {
-  expect is_saved([
-    """
-      insert into task (host, name, sequence, interval_seconds, stage_seconds, deadline)
-      select {host}, {prefix}::text || ' ' || n, 1, {interval_seconds}, {stage_seconds}::int8,
-        {due}::timestamptz + n * {gap}::interval
-      from generate_series(1, {count}::int) n
-      """,
-  ])
-}
-
 // The database is slowed, so that a thousand tasks take some seconds.
 fn postpone_while_urgent_are_held(root: TestClient, host: Str, held_for: Duration) -> Reply {
   (_, reply) = tasks.all(
@@ -2481,12 +2270,6 @@ fn count_live_past_warn() -> Int {
     select distinct id from task join stage_change on task_id = id
     where name like 'live %' and to_stage not in ('healthy', 'warn')
     """).size
-}
-
-fn interrupt(response: scenarios.PeerResponse, time: Duration) {
-  set_peer("sql", response, optional: true)
-  wait(time)
-  set_peer("sql", :ok)
 }
 
 test "a failover gets no live task past warn, and a dead one is still halted" {
@@ -2617,14 +2400,6 @@ test "no lock on a table gets a live task past warn, or delays a dead one for mo
   })
 }
 
-table RowLock | statement: Sql {
-  key_locked  | "select id from st_key for update"
-  key_shared  | "select id from st_key for share"
-  key_edited  | "update st_key set name = 'renamed'"
-  key_deleted | "delete from st_key"
-  host_locked | "select name from host for update"
-}
-
 test "no lock on rows gets a live task past warn, or delays a dead one for more than a minute" {
   set_time_limit(5m)
   lock = each(RowLock.all)
@@ -2745,8 +2520,6 @@ type Action =
 // An action that follows an hour's jump usually gets there before the deadline check does.
 data Turn { is_hour_later: Bool, action: Action }
 type Turns = List<Turn> where it.size <= 16
-
-const stages: List<Text> = ["healthy", "warn", "restart", "isolate", "halt"]
 
 data ModelRun { run: Int, sequence: Int = 1, started_at: Int, ending: (Text, Int)? = none }
 
