@@ -5,8 +5,8 @@ import tasks
 import server/access_test { Customer }
 import server/db { Schema }
 import server/scenarios {
-  Reply, TestClient, anonymous, as_user, becomes_true, checkpoint, consistently,
-  count_writes_containing, kill, move_clock, set_peer, silence_connections, start, wait,
+  Reply, TestClient, anonymous, as_user, becomes_true, checkpoint, consistently, kill, move_clock,
+  set_peer, silence_connections, start, wait,
 }
 import server/test_db
 import server/two_worlds
@@ -25,251 +25,31 @@ with scenarios
 
 const first_admin: [Str] = ["ADMIN_NAME=root", "ADMIN_PASSWORD=the password of root"]
 
-fn with_server(scene: fn()) {
+pub fn with_server(scene: fn()) {
   test_db.run(main, database.Migrations.steps, settings: first_admin, scene)
+}
+
+// Starts the server on a database that has only had `steps`, and then `inserts`.
+pub fn with_old_database(steps: [db.Step], inserts: [Sql], scene: fn()) {
+  test_db.run(main, steps, settings: first_admin, inserts: inserts, scene)
+}
+
+// Kills the server, and starts it with these as ADMIN_NAME, ADMIN_PASSWORD and DISABLE_ADMIN. If
+// `disable` is left out, that setting stays as it was.
+pub fn restart(admin: Str = "root", password: Str? = none, disable: Str? = none) {
+  var given: List<Text> = [
+    "ADMIN_NAME={admin}",
+    "ADMIN_PASSWORD={password else password_of(admin)}",
+  ]
+  if disable is some(name) { given.push("DISABLE_ADMIN={name}") }
+  kill()
+  start(given)
 }
 
 test "the first admin logs in with the password from the settings" {
   with_server(() => {
     expect try_login("root", password_of("root")).int_at("role") == 1
     expect try_login("root", "a wrong guess").status() == 401
-  })
-}
-
-// ## Hosts and their keys
-
-test "a host has one name, with one spelling" {
-  with_server(() => {
-    root = log_in("root")
-    for name in ["web-1.example", "a".repeat(253)] { expect add_host(root, name).status() == 201 }
-    expect add_host(root, "web-1.example").status() == 409
-    for name in ["", "Web-1", "..", "a/b", "é", "a".repeat(254)] {
-      expect add_host(root, name).status() == 400
-    }
-
-    expect root.get("/hosts").int_at("items.size") == 2
-  })
-}
-
-test "adding a host again under its idempotency key repeats the reply, and is otherwise refused" {
-  with_server(() => {
-    root = log_in("root")
-    keyed = root.with_header("idempotency-key", "x")
-    first = add_host(keyed, "lab-3")
-    wait(1s)
-    again = add_host(keyed, "lab-3")
-    expect first.status() == 201 and again.status() == 201
-    expect again.text_at("created_at") == first.text_at("created_at")
-
-    refused = add_host(root, "lab-3")
-    expect refused.status() == 409 and refused.text_at("code") == "taken"
-  })
-}
-
-test "a key takes the operator's password, is shown once, and is never stored" {
-  with_server(() => {
-    root = log_in("root")
-    for name in ["web", "db"] { _ = add_host(root, name) }
-    expect add_key(root, "web", "a wrong guess").status() == 403
-    expect add_key(root, "nowhere").status() == 404
-
-    added = add_key(root, "web")
-    (id, key) = (added.text_at("id"), added.text_at("key"))
-    listed = root.get("/hosts/web/keys")
-    expect listed.int_at("items.size") == 1 and listed.text_at("items.0.id") == id
-    expect not listed.contains(key) and count_writes_containing(key) == 0
-
-    expect root.delete("/hosts/db/keys/{id}").status() == 404
-    expect root.delete("/hosts/web/keys/{id}").status() == 204
-    expect root.get("/hosts/web/keys").int_at("items.size") == 0
-  })
-}
-
-test "a host's keys are listed with their labels" {
-  with_server(() => {
-    root = log_in("root")
-    _ = new_host(root, "lab-2")
-    spare = json.object().put("password", password_of("root")).put("label", "spare")
-    expect root.post("/hosts/lab-2/keys", spare.finish()).status() == 201
-    expect column(root.get("/hosts/lab-2/keys"), "label") == ["", "spare"]
-    expect root.get("/hosts/nowhere/keys").status() == 404
-  })
-}
-
-// ## Checkpoints
-
-test "a checkpoint names the next deadline, and an older or repeated one is ignored" {
-  with_server(() => {
-    root = log_in("root")
-    web = new_host(root, "web")
-    sent_at = scene_time()
-    first = report(web, "backup", 5, 60)
-    expect is_accepted(first) and first.text_at("stage") == "healthy"
-    expect 60s <= time_at(first, "deadline") - sent_at < 61s
-
-    for sequence in [4, 5] {
-      ignored = report(web, "backup", sequence, 600)
-      expect not is_accepted(ignored) and ignored.int_at("sequence") == 5
-    }
-
-    shown = root.get("/tasks/{first.int_at("task_id")}")
-    expect shown.text_at("host") == "web" and shown.text_at("name") == "backup"
-    expect shown.json_at("deadline") == first.json_at("deadline")
-    expect is_accepted(report(web, "backup", Int.max_value(), 31_622_400))
-    expect root.get("/tasks/99").status() == 404
-  })
-}
-
-test "a checkpoint that makes no sense is refused, and adds no task" {
-  with_server(() => {
-    root = log_in("root")
-    web = new_host(root, "web")
-    for name in ["", "a\nb", "a\u{0}", "a".repeat(201)] {
-      expect report(web, name, 1).status() == 400
-    }
-
-    for seconds in [-1, 0, 31_622_401] { expect report(web, "a", 1, seconds).status() == 400 }
-    expect report(web, "a", -1).status() == 400
-    expect web.post("/checkpoints", `{"task":"a","sequence":1}`).status() == 400
-    both = `{"task":"a","sequence":1,"due_in_seconds":5,"finished":true}`
-    expect web.post("/checkpoints", both).status() == 400
-    for fields in [
-      `"run":-1,"due_in_seconds":5`,
-      `"run":9223372036854775808,"due_in_seconds":5`,
-      `"run":1.5,"due_in_seconds":5`,
-      `"due_in_seconds":5,"next_run_in_seconds":5`,
-      `"next_run_in_seconds":5`,
-      `"finished":true,"due_in_seconds":5,"next_run_in_seconds":5`,
-      `"finished":true,"next_run_in_seconds":0`,
-      `"finished":true,"next_run_in_seconds":31622401`,
-      `"due_in_seconds":5,"stage_seconds":0`,
-      `"due_in_seconds":5,"stage_seconds":31622401`,
-      `"finished":true,"stage_seconds":5`,
-      `"stage_seconds":5`,
-    ] {
-      expect web.post("/checkpoints", `{"task":"bad","sequence":1,` + fields + "}").status() == 400
-    }
-
-    expect root.get("/tasks").int_at("items.size") == 0
-  })
-}
-
-test "a checkpoint whose fields don't go together is told what to send" {
-  with_server(() => {
-    lab = new_host(log_in("root"), "lab-1")
-    for (fields, message) in [
-      (`"next_run_in_seconds":5`, `Send either due_in_seconds or "finished": true.`),
-      (`"stage_seconds":5`, `Send either due_in_seconds or "finished": true.`),
-      (
-        `"due_in_seconds":5,"next_run_in_seconds":5`,
-        `Send next_run_in_seconds only with "finished": true.`,
-      ),
-      (
-        `"finished":true,"stage_seconds":5`,
-        "Send stage_seconds only with due_in_seconds or next_run_in_seconds.",
-      ),
-    ] {
-      refused = lab.post("/checkpoints", `{"task":"typo","sequence":1,` + fields + "}")
-      expect refused.status() == 400 and refused.text_at("error") == message
-    }
-  })
-}
-
-test "a checkpoint with an unknown field, or of over 65,536 bytes, is refused and adds no task" {
-  with_server(() => {
-    root = log_in("root")
-    lab = new_host(root, "lab-1")
-    typo = `{"task":"typo","sequence":1,"due_in_seconds":600,"stage_second":5}`
-    refused = lab.post("/checkpoints", typo)
-    expect refused.status() == 400 and refused.text_at("code") == "unknown_name"
-    expect refused.text_at("field") == "stage_second"
-
-    valid = `{"task":"pad","sequence":1,"due_in_seconds":600}`
-    expect lab.post("/checkpoints", valid.pad_end(65_537)).status() == 413
-    expect root.get("/tasks").int_at("items.size") == 0
-    expect is_accepted(lab.post("/checkpoints", valid.pad_end(65_536)))
-  })
-}
-
-test "names that differ only in case or by a space are different tasks" {
-  with_server(() => {
-    lab = new_host(log_in("root"), "lab-1")
-    replies = ["sync", "Sync", "sync "].map(name => report(lab, name, 1, 600))
-    expect replies.all(is_accepted)
-    expect Set.of(replies.map(reply => reply.int_at("task_id"))).size == 3
-  })
-}
-
-test "two hosts' tasks of the same name are two tasks" {
-  with_server(() => {
-    root = log_in("root")
-    (web, mail) = (new_host(root, "web"), new_host(root, "mail"))
-    expect is_accepted(report(web, "backup", 9)) and is_accepted(report(mail, "backup", 1))
-    expect root.get("/tasks").int_at("items.size") == 2
-    listed = root.get("/tasks?host=web&stage=healthy")
-    expect listed.int_at("items.size") == 1 and listed.int_at("items.0.sequence") == 9
-    expect root.get("/tasks?stage=warn").int_at("items.size") == 0
-  })
-}
-
-test "a revoked key stops working, and the host's other key goes on with its tasks" {
-  with_server(() => {
-    root = log_in("root")
-    _ = add_host(root, "web")
-    (first, second) = (add_key(root, "web"), add_key(root, "web"))
-    id = report(with_key("web", first), "backup", 1).int_at("task_id")
-    expect root.delete("/hosts/web/keys/{first.text_at("id")}").status() == 204
-    expect report(with_key("web", first), "backup", 2).status() == 401
-    expect report(with_key("web", second), "backup", 2).int_at("task_id") == id
-  })
-}
-
-test "a revoked key gets no orders" {
-  with_server(() => {
-    root = log_in("root")
-    _ = add_host(root, "web")
-    (first, second) = (add_key(root, "web"), add_key(root, "web"))
-    _ = report(with_key("web", first), "backup", 1, 600)
-    move_clock(11m)
-    expect becomes_true(2s, () => with_key("web", first).get("/orders").contains("backup"))
-
-    expect root.delete("/hosts/web/keys/{first.text_at("id")}").status() == 204
-    expect with_key("web", first).get("/orders").status() == 401
-    expect with_key("web", second).get("/orders").text_at("items.0.task") == "backup"
-  })
-}
-
-test "a checkpoint that races with its key's revocation is saved just if it's answered" {
-  with_server(() => {
-    root = log_in("root")
-    _ = add_host(root, "web")
-    key = add_key(root, "web")
-    (reported, listed) = simulate(only: [], () => {
-      tasks.all(
-        () => report(with_key("web", key), "backup", 1, 600),
-        () => {
-          expect root.delete("/hosts/web/keys/{key.text_at("id")}").status() == 204
-          root.get("/tasks")
-        },
-      )
-    })
-
-    // Once the revocation has been answered, nothing more is saved.
-    expect reported.status() is 200 | 401
-    expect listed.int_at("items.size") == if reported.status() == 200 { 1 } else { 0 }
-    expect root.get("/tasks").body == listed.body
-  })
-}
-
-test "a key works however old it is, and after its maker has changed their password" {
-  with_server(() => {
-    root = log_in("root")
-    web = new_host(root, "web")
-    expect change_password(root, password_of("root"), "a better one").status() == 200
-    for sequence, days in [0, 100, 400, 4_000] {
-      move_clock(24h * days)
-      expect is_accepted(report(web, "backup", sequence)) and web.get("/orders").status() == 200
-    }
   })
 }
 
@@ -621,27 +401,6 @@ test "a task that isn't retired has both fields as null, and an earlier clear's 
   })
 }
 
-test "a database from before tasks could be retired opens, with none retired" {
-  rows: List<Sql> = [
-    "insert into host (name) values ('web')",
-    """
-      insert into task (host, name, sequence, interval_seconds, deadline)
-      values ('web', 'silent', 3, 600, now()), ('web', 'finished', 9, 600, null)
-      """,
-  ]
-
-  test_db.run(main, database.first_steps, settings: first_admin, inserts: rows, () => {
-    root = log_in("root")
-    web = with_key("web", add_key(root, "web"))
-    expect becomes_true(2s, () => column(web.get("/orders"), "task") == ["silent"])
-    expect column(root.get("/tasks"), "name") == ["silent", "finished"]
-    expect root.get("/tasks?retired=true").int_at("items.size") == 0
-
-    expect not is_accepted(report(web, "finished", 1))
-    expect retire(root, 2).status() == 200 and is_accepted(report(web, "finished", 1))
-  })
-}
-
 // ## Runs
 
 test "a restarted task counts from 1 again, and its earlier run is ignored from then on" {
@@ -869,52 +628,6 @@ test "the pages of a task's runs have each of its own once, even if another begi
     expect column(middle, "run") == ["10", "9"] and column(oldest, "run") == ["0"]
     expect not oldest.contains(`"next":"`)
     expect root.get("/tasks/999999/runs").status() == 404
-  })
-}
-
-// The last has a stage that its history doesn't lead to, as after a bad restore.
-const rows_from_before_runs: List<Sql> = [
-  "insert into host (name) values ('web')",
-  "alter table task disable trigger user",
-  "alter table stage_change disable trigger user",
-  """
-    insert into task (host, name, stage, sequence, interval_seconds, deadline, change_count, retired_at, retired_by_id)
-    values
-      ('web', 'warned', 'warn', 7, 7200, now() + interval '2 hours', 1, null, null),
-      ('web', 'finished', 'healthy', 9, 600, null, 0, null, null),
-      ('web', 'retired', 'healthy', 3, 600, null, 0, now(), 'someone'),
-      ('web', 'stuck', 'healthy', 3, 600, null, 1, null, null)
-    """,
-  """
-    insert into stage_change (task_id, number, from_stage, to_stage, cause, at, missed_deadline)
-    values (1, 1, 'healthy', 'warn', 'missed_deadline', now(), now())
-    """,
-  "alter table task enable trigger user",
-  "alter table stage_change enable trigger user",
-]
-
-test "a database from before there were runs opens, with each task in run 0" {
-  steps = database.first_steps + database.retiring_steps
-  test_db.run(main, steps, settings: first_admin, inserts: rows_from_before_runs, () => {
-    root = log_in("root")
-    web = with_key("web", add_key(root, "web"))
-    for id in 1..=3 {
-      shown = root.get("/tasks/{id}")
-      expect shown.int_at("run") == 0 and is_finished(shown) == (id == 2)
-    }
-
-    expect column(root.get("/tasks/1/history"), "run") == ["0"]
-    going = ShownRun { run: 0, sequence: 7, started_at: none }
-    finished = ShownRun { ..going, sequence: 9, ending: "finished" }
-    retired_at = time_at(root.get("/tasks/3"), "retired_at")
-    expect runs_of(root, 1) == [going] and runs_of(root, 2) == [finished]
-    expect runs_of(root, 3)
-      == [ShownRun { ..going, sequence: 3, ending: "retired", ended_at: retired_at }]
-
-    expect not is_accepted(report(web, "warned", 7)) and is_accepted(report(web, "warned", 8))
-    expect is_accepted(report(web, "finished", 1, 600, run: 1))
-    expect runs_of(root, 1) == [ShownRun { ..going, sequence: 8 }]
-      and runs_of(root, 2)[1] == finished
   })
 }
 
@@ -1257,18 +970,6 @@ test "the pages of a disabled admin's keys have each key once, even if each is r
 
     expect found.sorted() == made.sorted()
   })
-}
-
-// Kills the server, and starts it with these as ADMIN_NAME, ADMIN_PASSWORD and DISABLE_ADMIN. If
-// `disable` is left out, that setting stays as it was.
-fn restart(admin: Str = "root", password: Str? = none, disable: Str? = none) {
-  var given: List<Text> = [
-    "ADMIN_NAME={admin}",
-    "ADMIN_PASSWORD={password else password_of(admin)}",
-  ]
-  if disable is some(name) { given.push("DISABLE_ADMIN={name}") }
-  kill()
-  start(given)
 }
 
 test "an admin can't disable another, or themselves" {
