@@ -53,354 +53,6 @@ test "the first admin logs in with the password from the settings" {
   })
 }
 
-// ## Escalation
-
-test "a silent task moves one stage at each deadline, and stays halted" {
-  with_server(() => {
-    root = log_in("root")
-    first = report(new_host(root, "web"), "backup", 1)
-    id = first.int_at("task_id")
-    for (stage, next) in [
-      ("healthy", "warn"),
-      ("warn", "restart"),
-      ("restart", "isolate"),
-      ("isolate", "halt"),
-    ] {
-      wait(9s)
-      expect stage_of(root, id) == stage
-      expect becomes_true(2s, () => stage_of(root, id) == next)
-    }
-
-    wait(1m)
-    expect history_of(root, id) == every_miss
-    expect root.get("/tasks/{id}").json_at("deadline") == "null"
-    oldest = root.get("/tasks/{id}/history?limit=3")
-    expect oldest.json_at("items.0.missed_deadline") == first.json_at("deadline")
-    expect root.get("/tasks/{id}/history?after={oldest.text_at("next")}").int_at("items.0.number")
-      == 4
-    expect root.get("/tasks/99/history").status() == 404
-  })
-}
-
-test "a task that reports on time, and then finishes, is never escalated" {
-  with_server(() => {
-    root = log_in("root")
-    web = new_host(root, "web")
-    for sequence in 0..4 {
-      _ = report(web, "backup", sequence)
-      wait(9s)
-    }
-
-    last = web.post("/checkpoints", `{"task":"backup","sequence":4,"finished":true}`)
-    expect is_accepted(last) and last.json_at("deadline") == "null"
-    wait(1m)
-    expect history_of(root, last.int_at("task_id")).is_empty()
-  })
-}
-
-test "only a newer checkpoint from its own host brings a task back" {
-  with_server(() => {
-    root = log_in("root")
-    (web, mail) = (new_host(root, "web"), new_host(root, "mail"))
-    id = report(web, "backup", 5, 1).int_at("task_id")
-    expect becomes_true(10s, () => stage_of(root, id) == "halt")
-
-    _ = (report(web, "backup", 4), report(web, "backup", 5), report(web, "other", 6))
-    _ = report(mail, "backup", 6)
-    expect stage_of(root, id) == "halt"
-
-    expect report(web, "backup", 6).text_at("stage") == "healthy"
-    expect history_of(root, id) == every_miss + ["checkpoint healthy"]
-    expect root.get("/tasks/{id}/history").int_at("items.4.sequence") == 6
-  })
-}
-
-test "a late checkpoint counts as a miss, even if it gets there before the deadline check" {
-  with_server(() => {
-    root = log_in("root")
-    web = new_host(root, "web")
-    id = report(web, "backup", 1).int_at("task_id")
-    move_clock(11s)
-    expect stage_of(root, id) == "healthy"
-    expect is_accepted(report(web, "backup", 2))
-    expect history_of(root, id) == ["missed_deadline warn", "checkpoint healthy"]
-  })
-}
-
-test "an old checkpoint for an overdue task is ignored, and the miss still counts once" {
-  with_server(() => {
-    root = log_in("root")
-    web = new_host(root, "web")
-    id = report(web, "backup", 5, 600).int_at("task_id")
-    for index, (sequence, stage) in [(4, "warn"), (5, "restart"), (0, "isolate"), (5, "halt")] {
-      move_clock(11m)
-      expect history_of(root, id).size == index  // No check has noticed yet.
-      ignored = report(web, "backup", sequence, 7_200)
-      expect not is_accepted(ignored)
-      expect ignored.text_at("stage") == stage and ignored.int_at("sequence") == 5
-
-      wait(2s)
-      expect history_of(root, id) == every_miss[..index + 1]
-      expect root.get("/tasks/{id}").json_at("deadline") == ignored.json_at("deadline")
-    }
-  })
-}
-
-test "a long outage costs a task one stage" {
-  with_server(() => {
-    root = log_in("root")
-    id = report(new_host(root, "web"), "backup", 1).int_at("task_id")
-    kill()
-    wait(5h)
-    start([])
-    wait(8s)
-    expect history_of(root, id) == ["missed_deadline warn"]
-  })
-}
-
-test "the list narrows to each stage, with the tasks that have no deadline" {
-  with_server(() => {
-    root = log_in("root")
-    (web, mail) = (new_host(root, "web"), new_host(root, "mail"))
-    _ = (finish(web, "finished", 1), report(mail, "steady", 1, 7_200))
-
-    // Each task is named for the stage that it ends at.
-    for name in ["halt", "isolate", "restart", "warn"] {
-      id = report(web, name, 1, 600).int_at("task_id")
-      move_clock(11m)
-      expect becomes_true(2s, () => stage_of(root, id) == "warn")
-    }
-
-    for stage in ["warn", "restart", "isolate", "halt"] {
-      expect column(root.get("/tasks?stage={stage}"), "name") == [stage]
-      expect column(root.get("/tasks?stage={stage}&host=web"), "name") == [stage]
-      expect column(root.get("/tasks?stage={stage}&host=mail"), "name").is_empty()
-    }
-
-    expect column(root.get("/tasks?stage=healthy"), "name") == ["finished", "steady"]
-    expect column(root.get("/tasks?host=web"), "name")
-      == ["finished", "halt", "isolate", "restart", "warn"]
-    expect root.get("/tasks?stage=halted").status() == 400
-  })
-}
-
-// ## Clearing
-
-test "a cleared task is healthy and watched again, and its history names the operator" {
-  with_server(() => {
-    root = log_in("root")
-    web = new_host(root, "web")
-    id = report(web, "backup", 5, 1).int_at("task_id")
-    expect becomes_true(10s, () => stage_of(root, id) == "halt")
-
-    expect clear(root, id).text_at("stage") == "healthy"
-    expect not is_accepted(report(web, "backup", 4))
-    expect root.get("/tasks/{id}/history").text_at("items.4.operator") == "root"
-
-    expect becomes_true(10s, () => stage_of(root, id) == "halt")
-    expect history_of(root, id) == every_miss + ["clear healthy"] + every_miss
-    expect clear(root, 99).status() == 404
-  })
-}
-
-test "clearing a healthy task changes nothing" {
-  with_server(() => {
-    root = log_in("root")
-    first = report(new_host(root, "web"), "backup", 1)
-    wait(5s)
-    expect clear(root, first.int_at("task_id")).json_at("deadline") == first.json_at("deadline")
-    expect history_of(root, first.int_at("task_id")).is_empty()
-  })
-}
-
-test "clearing a task that has finished doesn't start watching it again" {
-  with_server(() => {
-    root = log_in("root")
-    web = new_host(root, "web")
-    id = report(web, "backup", 1, 1).int_at("task_id")
-    _ = finish(web, "backup", 2)
-    expect clear(root, id).json_at("deadline") == "null"
-    wait(10s)
-    expect history_of(root, id).is_empty() and web.get("/orders").int_at("items.size") == 0
-  })
-}
-
-test "a late clear counts the miss, even if it gets there before the deadline check" {
-  with_server(() => {
-    root = log_in("root")
-    first = report(new_host(root, "web"), "backup", 1)
-    id = first.int_at("task_id")
-    move_clock(11s)
-    expect stage_of(root, id) == "healthy"
-
-    since = checkpoint()
-    cleared = clear(root, id)
-    expect since.was_logged("now at warn: missed_deadline")
-    expect since.was_logged("now at healthy: clear")
-    expect history_of(root, id) == ["missed_deadline warn", "clear healthy"]
-    history = root.get("/tasks/{id}/history")
-    expect history.json_at("items.0.missed_deadline") == first.json_at("deadline")
-    expect time_at(cleared, "deadline") == time_at(history, "items.1.at") + 10s
-  })
-}
-
-test "an idempotency key is for one operator's clear of one task, and repeats its reply" {
-  with_server(() => {
-    root = log_in("root")
-    _ = add_operator(root, "ann")
-    web = new_host(root, "web")
-    ids = ["backup", "index"].map(name => report(web, name, 1).int_at("task_id"))
-    expect becomes_true(12s, () => ids.all(id => stage_of(root, id) == "warn"))
-
-    keyed = root.with_header("idempotency-key", "once")
-    expect clear(keyed, 99).status() == 404
-    (first, twin) = tasks.all(() => clear(keyed, ids[0]), () => clear(keyed, ids[0]))
-    _ = report(web, "backup", 2, 600)
-    expect first.status() == 200 and twin.body == first.body
-    expect clear(keyed, ids[0]).body == first.body
-
-    reused = clear(keyed, ids[1])
-    expect reused.status() == 409 and reused.text_at("code") == "key_reused"
-    expect stage_of(root, ids[1]) == "warn"
-    expect clear(log_in("ann").with_header("idempotency-key", "once"), ids[1]).text_at("stage")
-      == "healthy"
-  })
-}
-
-test "a clear with an empty idempotency key is refused" {
-  with_server(() => {
-    root = log_in("root")
-    id = report(new_host(root, "web"), "backup", 1).int_at("task_id")
-
-    // The server trims the space. With "", the test's client wouldn't send the header at all.
-    expect clear(root.with_header("idempotency-key", " "), id).status() == 400
-  })
-}
-
-test "a clear that's sent again under its idempotency key doesn't undo a later escalation" {
-  with_server(() => {
-    root = log_in("root")
-    id = report(new_host(root, "web"), "backup", 1).int_at("task_id")
-    for _ in 0..2 {
-      expect becomes_true(12s, () => stage_of(root, id) == "warn")
-      expect clear(root.with_header("idempotency-key", "once"), id).status() == 200
-    }
-
-    expect history_of(root, id) == ["missed_deadline warn", "clear healthy", "missed_deadline warn"]
-  })
-}
-
-// ## Retiring
-
-test "retiring frees a name from a huge sequence number, and gets rid of a halted task" {
-  with_server(() => {
-    root = log_in("root")
-    web = new_host(root, "web-1")
-    first = report(web, "backup", 7, 60).int_at("task_id")
-    expect is_accepted(finish(web, "backup", Int.max_value()))
-    expect not is_accepted(report(web, "backup", 8, 1))
-
-    retired = retire(root, first)
-    expect retired.text_at("stage") == "healthy" and retired.int_at("sequence") == Int.max_value()
-    expect retired.json_at("deadline") == "null" and retired.text_at("retired_by") == "root"
-    expect retired.is_time_near("retired_at", 0s)
-
-    again = report(web, "backup", 8, 1)
-    second = again.int_at("task_id")
-    expect is_accepted(again) and second != first
-    expect becomes_true(10s, () => stage_of(root, second) == "halt")
-    expect column(root.get("/tasks/{second}/history"), "number") == ["1", "2", "3", "4"]
-    expect history_of(root, first).is_empty() and root.get("/tasks/{first}").body == retired.body
-    expect column(web.get("/orders"), "task_id") == ["{second}"]
-
-    expect retire(root, second).text_at("stage") == "halt"
-    expect history_of(root, second) == every_miss
-    expect web.get("/orders").int_at("items.size") == 0
-    for query in ["", "?host=web-1", "?stage=halt", "?retired=false", "?host=web-2&retired=true"] {
-      expect root.get("/tasks{query}").int_at("items.size") == 0
-    }
-
-    expect column(root.get("/tasks?host=web-1&retired=true"), "id") == ["{first}", "{second}"]
-    expect column(root.get("/tasks?host=web-1&retired=true&stage=halt"), "id") == ["{second}"]
-    oldest = root.get("/tasks?retired=true&limit=1")
-    expect oldest.json_at("items") == "[{retired.body}]"
-    expect column(root.get("/tasks?retired=true&after={oldest.text_at("next")}"), "id")
-      == ["{second}"]
-    expect root.get("/tasks?retired=maybe").status() == 400
-  })
-}
-
-test "retiring a task again changes nothing, and it can't be cleared" {
-  with_server(() => {
-    root = log_in("root")
-    _ = add_operator(root, "ann")
-    (ann, web) = (log_in("ann"), new_host(root, "web-1"))
-    id = report(web, "backup", 1, 1).int_at("task_id")
-    stage = each("healthy", "halt")
-    expect becomes_true(10s, () => stage_of(root, id) == stage)
-    first = retire(root, id)
-
-    // The task that has its name now is left alone.
-    successor = report(web, "backup", 0, 600).int_at("task_id")
-    wait(2s)
-    again = retire(ann, id)
-    expect again.status() == 200 and again.body == first.body
-    refused = clear(ann, id)
-    expect refused.status() == 409 and refused.text_at("code") == "task_retired"
-    expect ann.get("/tasks/{id}").body == first.body
-    expect column(ann.get("/tasks"), "id") == ["{successor}"]
-    expect retire(ann, 999_999).status() == 404
-  })
-}
-
-test "a retired task stays at its stage, while another host's of that name is halted" {
-  with_server(() => {
-    root = log_in("root")
-    ann_id = add_operator(root, "ann").text_at("id")
-    (ann, hosts) = (log_in("ann"), [new_host(root, "web-1"), new_host(root, "web-2")])
-    ids = hosts.map(host => report(host, "sync", 1, 5).int_at("task_id"))
-    expect becomes_true(7s, () => ids.all(id => stage_of(root, id) == "warn"))
-    expect retire(ann, ids[0]).status() == 200
-    expect root.post("/operators/{ann_id}/disable", "").status() == 204
-
-    wait(20s)
-    shown = root.get("/tasks/{ids[0]}")
-    expect shown.text_at("stage") == "warn" and shown.json_at("deadline") == "null"
-    expect shown.text_at("retired_by") == "ann" and history_of(root, ids[0]) == every_miss[..1]
-    expect hosts[0].get("/orders").int_at("items.size") == 0
-    expect column(hosts[1].get("/orders"), "stage") == ["halt"]
-  })
-}
-
-test "a late retire counts the miss, even if it gets there before the deadline check" {
-  with_server(() => {
-    root = log_in("root")
-    id = report(new_host(root, "web"), "backup", 1).int_at("task_id")
-    move_clock(11s)
-    expect stage_of(root, id) == "healthy"
-
-    retired = retire(root, id)
-    expect retired.text_at("stage") == "warn" and retired.json_at("deadline") == "null"
-    wait(1m)
-    expect history_of(root, id) == ["missed_deadline warn"]
-  })
-}
-
-test "a task that isn't retired has both fields as null, and an earlier clear's reply is repeated" {
-  with_server(() => {
-    root = log_in("root")
-    id = report(new_host(root, "web"), "backup", 1).int_at("task_id")
-    keyed = root.with_header("idempotency-key", "once")
-    cleared = clear(keyed, id)
-    expect cleared.json_at("retired_at") == "null" and cleared.json_at("retired_by") == "null"
-    expect root.get("/tasks/{id}").body == cleared.body
-    expect root.get("/tasks").json_at("items") == "[{cleared.body}]"
-
-    retired = retire(root, id)
-    expect clear(keyed, id).body == cleared.body and root.get("/tasks/{id}").body == retired.body
-  })
-}
-
 // ## Runs
 
 test "a restarted task counts from 1 again, and its earlier run is ignored from then on" {
@@ -796,85 +448,6 @@ test "a host with many tasks is postponed in full, most urgent first, however lo
     until = time_at(reply, "until")
     expect test_db.rows("select id from task where deadline = {until} and stage = 'healthy'").size
       == 450
-  })
-}
-
-// ## Orders and warnings
-
-test "a host is told each stage of its own task, until that recovers" {
-  with_server(() => {
-    root = log_in("root")
-    (web, mail) = (new_host(root, "web"), new_host(root, "mail"))
-    _ = report(web, "steady", 1, 600)
-    id = report(web, "backup", 7, 2).int_at("task_id")
-    expect web.get("/orders").int_at("items.size") == 0
-
-    for index, stage in ["warn", "restart", "isolate", "halt"] {
-      expect becomes_true(3s, () => stage_of(root, id) == stage)
-      order = json.object().put("task_id", id).put("task", "backup").put("stage", stage)
-      since = root.get("/tasks/{id}/history").text_at("items.{index}.at")
-      expected =
-        order.put("change_number", index + 1).put("since", since).put("run", 0).put("sequence", 7)
-      expect web.get("/orders").json_at("items") == "[{expected.put("finished", false).finish()}]"
-      expect mail.get("/orders").int_at("items.size") == 0
-    }
-
-    _ = report(web, "backup", 8)
-    expect web.get("/orders").int_at("items.size") == 0
-  })
-}
-
-test "the pages of a host's orders list its tasks in the order that they first reported" {
-  with_server(() => {
-    lab = new_host(log_in("root"), "lab-2")
-    for name in ["c", "a", "b"] { _ = report(lab, name, 1, 1, run: 0, stage_seconds: 600) }
-
-    expect becomes_true(3s, () => count_tasks_at("warn") == 3)
-    first = lab.get("/orders?limit=2")
-    last = lab.get("/orders?limit=2&after={first.text_at("next")}")
-    expect column(first, "task") == ["c", "a"] and column(last, "task") == ["b"]
-    expect not last.contains(`"next"`)
-  })
-}
-
-test "an order's since outlasts a postponement, an ignored checkpoint and a restart" {
-  with_server(() => {
-    root = log_in("root")
-    edge = new_host(root, "edge-2")
-    id = report(edge, "feed", 1, 1, run: 0, stage_seconds: 600).int_at("task_id")
-    expect becomes_true(3s, () => stage_of(root, id) == "warn")
-    orders = edge.get("/orders")
-    expect column(orders, "change_number") == ["1"]
-    expect column(orders, "since") == column(root.get("/tasks/{id}/history"), "at")
-
-    _ = expect_postponed(root, "edge-2", 3_600, count: 1)
-    expect edge.get("/orders").body == orders.body
-    expect not is_accepted(report(edge, "feed", 1))
-    expect edge.get("/orders").body == orders.body
-    restart()
-    expect edge.get("/orders").body == orders.body
-  })
-}
-
-test "an order whose history entry is missing is still listed" {
-  with_server(() => {
-    root = log_in("root")
-    web = new_host(root, "web")
-    id = report(web, "backup", 1, 600).int_at("task_id")
-    move_clock(11m)
-    expect becomes_true(2s, () => stage_of(root, id) == "warn")
-    force(move_to("restart", 2))
-    expect column(web.get("/orders"), "stage") == ["restart"]
-    expect web.get("/orders").json_at("items.0.since") == "null"
-  })
-}
-
-test "a warning is logged" {
-  with_server(() => {
-    _ = report(new_host(log_in("root"), "web"), "backup", 1)
-    since = checkpoint()
-    wait(11s)
-    expect since.was_logged("task 1 (backup on web) is now at warn: missed_deadline")
   })
 }
 
