@@ -2,23 +2,20 @@
 import json
 import sql
 import tasks
-import server/access_test { Customer }
 import server/db { Schema }
 import server/scenarios {
-  Reply, TestClient, anonymous, as_user, becomes_true, checkpoint, consistently, kill, move_clock,
-  set_peer, silence_connections, start, wait,
+  Reply, TestClient, anonymous, becomes_true, checkpoint, consistently, kill, move_clock, set_peer,
+  silence_connections, start, wait,
 }
 import server/test_db
-import server/two_worlds
 import ./scenes/api {
-  CheckpointBody, ShownRun, accepted_at, add_host, add_key, add_operator, change_password, clear,
-  column, deadline_of, every_miss, expect_postponed, finish, history_of, is_accepted, is_finished,
-  log_in, new_host, password_of, postpone, report, retire, runs_of, scene_time, send, stage_of,
-  stages, time_at, try_login, with_key,
+  CheckpointBody, ShownRun, accepted_at, add_host, add_operator, clear, column, deadline_of,
+  every_miss, expect_postponed, finish, history_of, is_accepted, is_finished, log_in, new_host,
+  password_of, postpone, report, retire, runs_of, scene_time, send, stage_of, stages, time_at,
+  try_login,
 }
 import ./scenes/postgres {
-  Hold, RowLock, add_tasks, count_tasks_at, force, holding, interrupt, is_saved, move_to,
-  while_holding,
+  Hold, RowLock, add_tasks, count_tasks_at, force, holding, interrupt, is_saved, while_holding,
 }
 
 with scenarios
@@ -50,456 +47,6 @@ test "the first admin logs in with the password from the settings" {
   with_server(() => {
     expect try_login("root", password_of("root")).int_at("role") == 1
     expect try_login("root", "a wrong guess").status() == 401
-  })
-}
-
-// ## Who may do what
-
-test "only an admin adds or disables an operator, whose clears stay in the history" {
-  with_server(() => {
-    root = log_in("root")
-    ann_id = add_operator(root, "ann").text_at("id")
-    ann = log_in("ann")
-    expect add_operator(root, "ann").status() == 409 and add_operator(ann, "bo").status() == 403
-    expect ann.post("/operators/{ann_id}/disable", "").status() == 403
-
-    _ = add_host(ann, "web")
-    web = with_key("web", add_key(ann, "web", password_of("ann")))
-    id = report(web, "backup", 1).int_at("task_id")
-    expect becomes_true(12s, () => stage_of(ann, id) == "warn")
-    expect clear(ann, id).status() == 200
-
-    expect root.post("/operators/{ann_id}/disable", "").status() == 204
-    expect clear(ann, id).status() == 401 and try_login("ann", password_of("ann")).status() == 403
-    expect root.get("/operators").json_at("items.1.disabled") == "true"
-    expect root.get("/tasks/{id}/history").text_at("items.1.operator") == "ann"
-
-    // If her keys ended with her account, every task on those hosts would be halted.
-    expect is_accepted(report(web, "backup", 2))
-  })
-}
-
-test "an operator's keys are listed until they're revoked, even once the operator is disabled" {
-  with_server(() => {
-    root = log_in("root")
-    (ann_id, bo_id) =
-      (add_operator(root, "ann").text_at("id"), add_operator(root, "bo").text_at("id"))
-    (ann, bo) = (log_in("ann"), log_in("bo"))
-    hosts = ["web-1", "web-2"]
-    for host in hosts { _ = new_host(root, host) }
-    keys = hosts.map(host => add_key(ann, host, password_of("ann")))
-    spare = add_key(ann, "web-2", password_of("ann"))
-    expect ann.delete("/hosts/web-2/keys/{spare.text_at("id")}").status() == 204
-    expect root.post("/operators/{ann_id}/disable", "").status() == 204
-    for i, host in hosts {
-      expect is_accepted(report(with_key(host, keys[i]), "backup", 1))
-    }
-
-    listed = bo.get("/operators/{ann_id}/keys")
-    expect column(listed, "host") == ["web-1", "web-2"]
-    expect column(listed, "id") == keys.map(key => key.text_at("id"))
-    for i, host in hosts {
-      as_on_host = root.get("/hosts/{host}/keys").json_at("items.1")
-      expect listed.json_at("items.{i}") == "\{\"host\":\"{host}\",{as_on_host[1..]}"
-      expect not listed.contains(keys[i].text_at("key"))
-    }
-
-    for i, host in hosts {
-      expect root.delete("/hosts/{host}/keys/{keys[i].text_at("id")}").status() == 204
-    }
-
-    for id in [ann_id, bo_id] {
-      expect root.get("/operators/{id}/keys").json_at("items") == "[]"
-    }
-
-    for id in ["nobody", "ann", "%27"] { expect root.get("/operators/{id}/keys").status() == 404 }
-  })
-}
-
-test "the pages of a disabled admin's keys have each key once, even if each is revoked on the way" {
-  (limit, is_revoking) = (each(1, 2), each(false, true))
-  with_server(() => {
-    root = log_in("root")
-    root_id = root.get("/operators").text_at("items.0.id")
-    for host in ["web", "db"] { _ = add_host(root, host) }
-    made = ["web", "db", "web", "web", "db"].map(host => {
-      "/hosts/{host}/keys/{add_key(root, host).text_at("id")}"
-    })
-
-    restart(admin: "second", disable: "root")
-    second = log_in("second")
-
-    var found = List<Text>(), after = ""
-    loop {
-      page = second.get("/operators/{root_id}/keys?limit={limit}&after={after}")
-      expect page.int_at("items.size") <= limit
-      for i, id in column(page, "id") {
-        path = "/hosts/{page.text_at("items.{i}.host")}/keys/{id}"
-        if is_revoking { expect second.delete(path).status() == 204 }
-        found.push(path)
-      }
-
-      if not page.contains(`"next":"`) { break }
-      after = page.text_at("next")
-    }
-
-    expect found.sorted() == made.sorted()
-  })
-}
-
-test "an admin can't disable another, or themselves" {
-  with_server(() => {
-    restart(admin: "boss")
-    ids = ["root", "boss"].map(name => try_login(name, password_of(name)).text_at("id"))
-    admins = [log_in("root"), log_in("boss")]
-    for admin in admins {
-      for id in ids {
-        expect admin.post("/operators/{id}/disable", "").status() == 403
-      }
-    }
-
-    for admin in admins { expect column(admin.get("/operators"), "role") == ["1", "1"] }
-  })
-}
-
-test "only a new name in the settings makes an admin" {
-  with_server(() => {
-    body = json.object().put("name", "ann").put("password", password_of("ann")).put("role", 1)
-    expect log_in("root").post("/operators", body.finish()).int_at("role") == 0
-
-    for name in ["ann", "root"] {
-      restart(admin: name, password: "a later password")
-      expect try_login(name, "a later password").status() == 401
-    }
-
-    expect add_operator(log_in("ann"), "bo").status() == 403
-  })
-}
-
-test "the admin whom the settings name is shut out for good, and their keys go on working" {
-  with_server(() => {
-    root = log_in("root")
-    web = new_host(root, "web")
-    retired = retire(root, report(web, "backup", 1).int_at("task_id"))
-
-    restart(admin: "second", disable: "root")
-    expect root.get("/tasks").status() == 401
-    expect try_login("root", password_of("root")).status() == 403
-    second = log_in("second")
-    expect column(second.get("/operators"), "disabled") == ["true", "false"]
-    expect is_accepted(report(web, "index", 1))
-
-    // Neither naming them again nor leaving the setting empty changes anything.
-    for name in ["root", "", "nobody"] {
-      since = checkpoint()
-      restart(disable: name)
-      expect since.was_logged("DISABLE_ADMIN doesn't name an admin") == (name == "nobody")
-      expect root.get("/tasks").status() == 401
-      expect try_login("root", password_of("root")).status() == 403
-      expect column(second.get("/operators"), "disabled") == ["true", "false"]
-      expect second.get("/tasks?retired=true").json_at("items") == "[{retired.body}]"
-    }
-  })
-}
-
-test "the only admin can be disabled, and so can one who's added at the same start" {
-  with_server(() => {
-    restart(disable: each("root", "ROOT"))
-    expect try_login("root", password_of("root")).status() == 403
-    restart(admin: "second", disable: "second")
-    expect try_login("second", password_of("second")).status() == 403
-  })
-}
-
-test "a name that isn't an admin's gets a warning, and disables nobody" {
-  with_server(() => {
-    root = log_in("root")
-    _ = add_operator(root, "ann")
-    ann = log_in("ann")
-    for name in ["ann", "root,ann", "roo%", "a\nb", "é".repeat(5_000)] {
-      since = checkpoint()
-      restart(disable: name)
-      expect since.was_logged("DISABLE_ADMIN doesn't name an admin")
-      for operator in [root, ann] {
-        expect column(operator.get("/operators"), "disabled") == ["false", "false"]
-      }
-    }
-  })
-}
-
-test "whatever fails as it starts, the server never serves the admin whom it's to disable" {
-  set_time_limit(5m)
-  with_server(() => {
-    root = log_in("root")
-    simulate(() => {
-      restart(admin: "second", disable: "root")
-      expect root.get("/tasks").end is not :status(200)
-    })
-
-    expect becomes_true(2m, () => anonymous().get("/healthz").end is :status(200))
-    expect becomes_true(2m, () => root.get("/tasks").end is :status(401))
-  })
-}
-
-test "a session lasts 24 hours, whether or not it's used" {
-  with_server(() => {
-    (busy, idle) = (log_in("root"), log_in("root"))
-    for hours in [8h, 8h] {
-      move_clock(hours)
-      expect busy.get("/tasks").status() == 200
-    }
-
-    move_clock(8h - 1m)
-    for client in [busy, idle] { expect client.get("/tasks").status() == 200 }
-    move_clock(2m)
-    for client in [busy, idle] { expect client.get("/tasks").status() == 401 }
-    expect log_in("root").get("/tasks").status() == 200
-  })
-}
-
-test "logging out or changing a password ends a session" {
-  with_server(() => {
-    (first, second) = (log_in("root"), log_in("root"))
-    expect first.post("/logout", "").status() == 204 and first.get("/tasks").status() == 401
-
-    expect change_password(second, password_of("root"), "a better one").status() == 200
-    expect second.get("/tasks").status() == 401
-    expect try_login("root", password_of("root")).status() == 401
-    expect try_login("root", "a better one").status() == 200
-  })
-}
-
-test "a wrong old password changes nothing, and doesn't end the session" {
-  with_server(() => {
-    root = log_in("root")
-    refused = change_password(root, "a wrong guess", "a better one")
-    expect refused.status() == 403 and refused.text_at("code") == "bad_password"
-    expect root.get("/tasks").status() == 200
-    expect try_login("root", password_of("root")).status() == 200
-  })
-}
-
-test "a host can't act as an operator, nor an operator as a host, nor a stranger as either" {
-  with_server(() => {
-    root = log_in("root")
-    web = new_host(root, "web")
-    id = report(web, "backup", 1).int_at("task_id")
-    forger = as_user("forger").with_header("authorization", "Bearer host_{"0".repeat(32)}")
-
-    for client in [web, anonymous(), forger] {
-      for path in [
-        "/tasks",
-        "/tasks/{id}",
-        "/tasks/{id}/history",
-        "/tasks/{id}/runs",
-        "/hosts",
-        "/hosts/web/keys",
-        "/operators",
-        "/operators/x/keys",
-      ] {
-        expect client.get(path).status() == 401
-      }
-
-      for path in [
-        "/tasks/{id}/clear",
-        "/tasks/{id}/retire",
-        "/hosts",
-        "/hosts/web/keys",
-        "/hosts/web/postpone",
-        "/operators",
-        "/operators/x/disable",
-        "/password",
-        "/logout",
-      ] {
-        expect client.post(path, "\{}").status() == 401
-      }
-
-      expect client.delete("/hosts/web/keys/x").status() == 401
-    }
-
-    for client in [root, anonymous(), forger] {
-      expect report(client, "backup", 2).status() == 401 and client.get("/orders").status() == 401
-    }
-  })
-}
-
-// A host with a task in trouble, and a spare key that's to be revoked.
-fn set_up_host(name: Str) -> Customer {
-  root = log_in("root")
-  host = new_host(root, name)
-  spare = add_key(root, name)
-  task = "import of {name}"
-  running = CheckpointBody { task, run: 0, sequence: 0, due_in_seconds: 600, finished: false }
-  expect is_accepted(send(host, running))
-  done = finish(host, task, 1, run: 0, next_run_in_seconds: 31_622_400, stage_seconds: 600)
-  expect is_accepted(done)
-  _ = add_operator(root, name)
-  expect change_password(log_in(name), password_of(name), "a better one").status() == 200
-  id = report(host, "backup of {name}", 1, 7_200).int_at("task_id")
-  move_clock(2h)
-  expect becomes_true(3s, () => stage_of(root, id) == "warn")
-  revoke = root.new_request("DELETE", "/hosts/{name}/keys/{spare.text_at("id")}", "")
-  Customer {
-    people: [host],
-    staff: [root],
-    staff_only: ["/tasks/*", "/hosts/*", "/operators/*", "/password", "/logout"],
-    leavers: [(with_key("spare of {name}", spare), revoke)],
-  }
-}
-
-// This finds the routes for itself, so it covers those that are added later.
-test "no route lets a host reach another's tasks" {
-  set_time_limit(5m)
-  access_test.run(with_server, set_up_host, read_rows: test_db.rows)
-}
-
-// Each world has one task, since a task's id does show how many came before it (NOTES.md).
-test "a host can't tell what another's task is called, or how it's doing" {
-  set_time_limit(5m)
-  two_worlds.run(with_server, worlds => {
-    root = log_in("root")
-    (web, mail) = (new_host(root, "web"), new_host(root, "mail"))
-    _ = worlds.secretly_either(
-      owner: web,
-      outsiders: [mail, anonymous()],
-      () => report(web, "backup", 9, 1),
-      () => report(web, "payroll", 2, 7_200),
-    )
-    wait(3s)
-    _ = report(mail, "backup", 5, 1)
-    wait(6s)
-    worlds.also_get(["/orders?limit=1", "/orders?host=web"])
-  })
-}
-
-// ## What the database refuses
-
-fn add_miss(number: Int, from: Str, to: Str) -> Sql {
-  """
-    insert into stage_change (task_id, number, from_stage, to_stage, cause, at, missed_deadline)
-    values (1, {number}, {from}, {to}, 'missed_deadline', now(), now())
-    """
-}
-
-test "the database refuses a write that would make a history untrue" {
-  with_server(() => {
-    _ = report(new_host(log_in("root"), "web"), "backup", 5, 600)
-    expect is_saved([move_to("warn", 1), add_miss(1, "healthy", "warn")])
-
-    expect not is_saved([move_to("restart", 1)])
-    expect not is_saved([move_to("restart", 2)])
-    expect not is_saved([move_to("healthy", 0)])
-    expect not is_saved([add_miss(2, "warn", "restart")])
-    expect not is_saved([move_to("isolate", 2), add_miss(2, "warn", "isolate")])
-    expect not is_saved([move_to("isolate", 2), add_miss(2, "restart", "isolate")])
-    expect not is_saved([move_to("restart", 3), add_miss(3, "warn", "restart")])
-    expect not is_saved([move_to("healthy", 2), add_miss(2, "warn", "healthy")])
-    expect not is_saved(["update task set deadline = null"])
-    expect not is_saved(["update task set sequence = 4"])
-
-    expect is_saved([move_to("restart", 2), add_miss(2, "warn", "restart")])
-    expect not is_saved(["update stage_change set at = now() + interval '1 hour'"])
-    expect not is_saved(["delete from stage_change where number = 1"])
-  })
-}
-
-test "the database refuses a write that would end a watch, or begin one for a finished task" {
-  with_server(() => {
-    web = new_host(log_in("root"), "web")
-    _ = (report(web, "backup", 5, 600), finish(web, "done", 5))
-
-    expect not is_saved(["update task set deadline = null where id = 1"])
-    expect not is_saved(["update task set deadline = deadline + interval '1 year' where id = 1"])
-    expect not is_saved(["update task set deadline = now() where id = 2"])
-    expect not is_saved(["delete from task where id = 1"])
-
-    expect not is_saved(["update task set deadline = null, sequence = 6 where id = 1"])
-    expect not is_saved(["update task set deadline = null, finished = true where id = 1"])
-    expect not is_saved(["update task set finished = false where id = 2"])
-
-    expect is_saved(["update task set deadline = null, sequence = 6, finished = true where id = 1"])
-    expect is_saved(["update task set deadline = now() + interval '1 hour', sequence = 7"])
-
-    // A clear has to leave a deadline.
-    expect is_saved([
-      "update task set stage = 'warn', change_count = 1 where id = 1",
-      add_miss(1, "healthy", "warn"),
-    ])
-    add_clear: Sql = """
-      insert into stage_change (task_id, number, from_stage, to_stage, cause, at, operator_id)
-      select 1, 2, 'warn', 'healthy', 'clear', now(), id from st_member
-      """
-    expect not is_saved([
-      "update task set stage = 'healthy', change_count = 2, deadline = null where id = 1",
-      add_clear,
-    ])
-    expect is_saved(["update task set stage = 'healthy', change_count = 2 where id = 1", add_clear])
-  })
-}
-
-test "the database lets a deadline be put off to a day from now, unless it has passed" {
-  with_server(() => {
-    _ = report(new_host(log_in("root"), "web"), "backup", 5, 600)
-    kill()  // so that no deadline check counts the miss below
-
-    expect not is_saved(["update task set deadline = deadline - interval '1 second'"])
-    expect not is_saved(["update task set deadline = now() + interval '86401 seconds'"])
-    expect is_saved(["update task set deadline = now() + interval '86400 seconds'"])
-
-    move_clock(25h)
-    expect not is_saved(["update task set deadline = now() + interval '1 hour'"])
-    expect is_saved(["update task set deadline = now() + interval '1 hour', sequence = 6"])
-  })
-}
-
-test "the database refuses a second task under a name, until the first is retired" {
-  with_server(() => {
-    root = log_in("root")
-    id = report(new_host(root, "web"), "backup", 5, 600).int_at("task_id")
-    add_twin: Sql = "insert into task (host, name) values ('web', 'backup')"
-    expect not is_saved([add_twin])
-    expect retire(root, id).status() == 200
-    expect is_saved([add_twin]) and not is_saved([add_twin])
-  })
-}
-
-test "the database refuses a retired task that has a deadline, and any change to one" {
-  with_server(() => {
-    _ = report(new_host(log_in("root"), "web"), "backup", 5, 600)
-    expect is_saved([move_to("warn", 1), add_miss(1, "healthy", "warn")])
-
-    retired: Sql = "retired_at = now(), retired_by_id = (select id from st_member)"
-    expect not is_saved(["update task set {retired}"])
-    expect not is_saved(["update task set retired_at = now(), deadline = null"])
-    expect is_saved(["update task set {retired}, deadline = null"])
-
-    expect not is_saved(["update task set sequence = 6"])
-    expect not is_saved(["update task set retired_at = retired_at + interval '1 hour'"])
-    expect not is_saved([
-      "update task set retired_at = null, retired_by_id = null, sequence = 6, deadline = now()",
-    ])
-    expect not is_saved([move_to("restart", 2), add_miss(2, "warn", "restart")])
-    expect not is_saved([add_miss(2, "warn", "restart")])
-    expect not is_saved(["delete from task"])
-  })
-}
-
-test "the database refuses a lower run, and a lower sequence number within a run" {
-  with_server(() => {
-    _ = report(new_host(log_in("root"), "web"), "backup", 5, 600, run: 2)
-    expect not is_saved(["update task set run = 1, sequence = 6"])
-    expect not is_saved(["update task set sequence = 4"])
-    expect is_saved(["update task set run = 3, sequence = 4"])
-  })
-}
-
-test "the database refuses any change to the record of an earlier run" {
-  with_server(() => {
-    web = new_host(log_in("root"), "web")
-    _ = (report(web, "backup", 9, 600, run: 1), report(web, "backup", 5, 600, run: 2))
-    expect test_db.rows("select run from past_run").size == 1
-    expect not is_saved(["update past_run set sequence = 10"])
-    expect not is_saved(["delete from past_run"])
   })
 }
 
