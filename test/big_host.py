@@ -4,17 +4,14 @@ import time
 from concurrent.futures import ThreadPoolExecutor
 
 from faults import holding
-from harness import PORTS, add_host, all_pages, call, checkpoint, log_in, run_sql, serving
+from harness import PORTS, add_host, add_tasks, all_pages, call, checkpoint, log_in, serving
 
 PORT = PORTS[0]
 
 with serving(PORT), ThreadPoolExecutor(1) as pool:
     operator = log_in()
     key = add_host(operator, "big-1")
-    run_sql("""
-        insert into task (host, name, sequence, interval_seconds, deadline)
-        select 'big-1', 'task ' || n, 1, 3600, now() + interval '1 hour' from generate_series(1, 50000) n
-        """)
+    add_tasks("big-1", 50_000, 3600)
     urgent = checkpoint(PORT, key, "urgent", 1, 2, 2)["task_id"]
     with holding(f"select from task where id = {urgent} for update"):
         started = time.monotonic()

@@ -9,7 +9,7 @@ from concurrent.futures import ThreadPoolExecutor
 from contextlib import contextmanager, suppress
 from urllib.parse import urlsplit
 
-from harness import PORTS, all_pages, call, checkpoint, wait_until
+from harness import PORTS, UnexpectedStatus, all_pages, call, checkpoint, wait_until
 
 
 class Proxy:
@@ -83,8 +83,8 @@ def live_tasks(port, operator, key, count):
         while True:
             try:
                 task_id = checkpoint(port, key, f"live {i}", sequence, 3, 1)["task_id"]
-            except AssertionError as refusal:
-                assert refusal.args[0][2] >= 500 and not is_over.is_set(), refusal
+            except UnexpectedStatus as refusal:
+                assert refusal.status >= 500 and not is_over.is_set(), refusal
                 time.sleep(0.2)
                 continue
             sequence += 1

@@ -14,6 +14,12 @@ STAGES = ["healthy", "warn", "restart", "isolate", "halt"]
 connections = threading.local()
 
 
+class UnexpectedStatus(AssertionError):
+    def __init__(self, method, path, status, text):
+        super().__init__(f"{method} {path} got {status}: {text}")
+        self.status = status
+
+
 def call(port, method, path, token=None, body=None, expect=200):
     connection = vars(connections).setdefault(
         str(port), http.client.HTTPConnection("127.0.0.1", port, timeout=300)
@@ -28,7 +34,8 @@ def call(port, method, path, token=None, body=None, expect=200):
     except OSError:
         connection.close()
         raise
-    assert reply.status == expect, (method, path, reply.status, text)
+    if reply.status != expect:
+        raise UnexpectedStatus(method, path, reply.status, text)
     return json.loads(text) if reply.getheader("content-type", "").count("json") else None
 
 
@@ -56,8 +63,8 @@ def is_up(port):
         return True
     except OSError:
         return False
-    except AssertionError as refusal:
-        assert refusal.args[0][2] == 503, refusal
+    except UnexpectedStatus as refusal:
+        assert refusal.status == 503, refusal
         return False
 
 
@@ -82,21 +89,33 @@ def serving(port, **more):
         server.wait()
 
 
-def log_in():
-    return call(PORTS[0], "POST", "/login", body={"name": "root", "password": PASSWORD})["token"]
+def log_in(name="root", port=PORTS[0], expect=200):
+    """Returns the token, unless a refusal is expected."""
+    reply = call(port, "POST", "/login", body={"name": name, "password": PASSWORD}, expect=expect)
+    return reply["token"] if expect == 200 else None
 
 
-def add_host(token, name):
-    """Returns the new host's key."""
-    call(PORTS[0], "POST", "/hosts", token, {"name": name}, expect=201)
-    return call(PORTS[0], "POST", f"/hosts/{name}/keys", token, {"password": PASSWORD}, expect=201)["key"]
+def add_host(token, name, port=PORTS[0], **key_fields):
+    """Adds the host on `port`, and returns a key for it that the first server made."""
+    call(port, "POST", "/hosts", token, {"name": name}, expect=201)
+    body = {"password": PASSWORD} | key_fields
+    return call(PORTS[0], "POST", f"/hosts/{name}/keys", token, body, expect=201)["key"]
 
 
-def checkpoint(port, key, task, sequence, seconds, stage_seconds):
-    body = {"task": task, "sequence": sequence, "due_in_seconds": seconds, "stage_seconds": stage_seconds}
-    return call(port, "POST", "/checkpoints", key, body)
+def checkpoint(port, key, task, sequence, due_in_seconds=None, stage_seconds=None, **more):
+    body = {"task": task, "sequence": sequence, "due_in_seconds": due_in_seconds, "stage_seconds": stage_seconds}
+    given = {name: value for name, value in body.items() if value is not None}
+    return call(port, "POST", "/checkpoints", key, given | more)
 
 
 def run_sql(statements):
     command = ["psql", "-XqAt", os.environ["DATABASE_URL"], "-c", statements]
     return subprocess.check_output(command, text=True).strip()
+
+
+def add_tasks(host, count, due_in_seconds):
+    run_sql(f"""
+        insert into task (host, name, sequence, interval_seconds, deadline)
+        select '{host}', 'task ' || n, 1, {due_in_seconds}, now() + interval '{due_in_seconds} seconds'
+        from generate_series(1, {count}) n
+        """)

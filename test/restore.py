@@ -35,7 +35,7 @@ with serving(PORT):
     job = checkpoint(PORT, key, "job", 1, 600, 1)["task_id"]
     subprocess.run(["pg_dump", "-Fc", "-f", "watchdog.dump", DATABASE], check=True)
 
-    call(PORT, "POST", "/checkpoints", key, {"task": "job", "sequence": 2, "finished": True})
+    checkpoint(PORT, key, "job", 2, finished=True)
     before = get_warned(key, 2)
     call(PORT, "POST", "/logout", token, expect=204)
 
